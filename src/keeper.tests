@@ -1,0 +1,89 @@
+fn after(commands: [Command], ticks: Int = 0) -> Keeper {
+  var keeper = Keeper.new()
+  for command in commands { keeper.obey(command) }
+  keeper.wait(ticks)
+  keeper
+}
+
+fn Keeper.wait(edit self, ticks: Int) {
+  for _ in 0..ticks { @advance() }
+}
+
+fn incoming(x: F64, y: F64 = 5.9, z: F64 = 1.7) -> Ball {
+  Ball { position: vec3(x, y, z), velocity: vec3(0.0, 0.0, -6.0), spin: vec3(0.0, 0.2, 0.0) }
+}
+
+fn meeting(commands: [Command], ball: Ball, ticks: Int = 0) -> Touch? {
+  var keeper = after(commands, ticks)
+  keeper.meet(ball)
+}
+
+test "a key runs one stride, and a held key runs to the end of the plank" {
+  expect after([:run(:left)], 3).x == -48 and after([:run(:left)], 30).x == -96
+  var keeper = Keeper.new()
+  for _ in 0..60 {
+    keeper.obey(:run(:right))
+    keeper.advance()
+  }
+
+  expect keeper.x == 420
+}
+
+test "he climbs as far as the top and bottom planks" {
+  expect after([:climb_up], 5).y == 560
+  expect after([:climb_up, :climb_up], 30).y == 720
+  expect after([:climb_down, :climb_down], 30).y == 200
+}
+
+test "a dive goes the way he faces, and leaves him lying for a moment" {
+  var keeper = after([:run(:left), :dive], 10)
+  expect keeper.x == -320 and keeper.pose is :sprawled
+  keeper.obey(:run(:right))
+  keeper.wait(18)
+  expect keeper.x == -320 and keeper.pose is :ready
+}
+
+test "he touches a ball only when he tries to, and in time" {
+  expect meeting([], incoming(0.0)) is none
+  expect meeting([:raise_hands], incoming(0.0), 20) == :hold
+  expect meeting([:raise_hands], incoming(0.0), 21) is none
+  expect meeting([:punch], incoming(0.0), 13) is some(:punch(_))
+  expect meeting([:punch], incoming(0.0), 14) is none
+  expect meeting([:dive], incoming(3.0), 6) is some(:punch(_))
+}
+
+test "he reaches only his own story, and further with a fist" {
+  for ball in [incoming(1.0), incoming(0.0, 4.2), incoming(0.0, 7.6), incoming(0.0, z: 1.9)] {
+    expect meeting([:raise_hands], ball) is none
+  }
+
+  expect meeting([:punch], incoming(1.2)) is some(:punch(_))
+  expect meeting([:punch], incoming(-1.4)) is none
+}
+
+test "he lets a rebound go by" {
+  expect meeting([:raise_hands], Ball { ..incoming(0.0), velocity: vec3(0.0, 0.0, 5.0) }) is none
+}
+
+test "a catch occupies both hands for a second and a half" {
+  var keeper = after([:raise_hands])
+  expect keeper.meet(incoming(0.0)) == :hold
+  command = each(Command.raise_hands, :punch, :dive, :climb_up)
+  for _ in 0..45 {
+    keeper.obey(command)
+    expect keeper.meet(incoming(0.0)) is none and keeper.plank == 1
+    keeper.advance()
+  }
+
+  keeper.obey(:raise_hands)
+  expect keeper.meet(incoming(0.0)) == :hold
+}
+
+test "a square punch goes out from the wall, and a stretched one drifts in" {
+  expect meeting([:punch], incoming(0.1)) is some(:punch(square))
+    and square.velocity.x > 0.0
+    and square.velocity.z > 0.0
+  expect meeting([:punch], incoming(-1.2)) is some(:punch(stretched))
+    and stretched.velocity.x < 0.0
+    and stretched.is_incoming()
+}
