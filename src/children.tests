@@ -1,0 +1,32 @@
+fn is_threat(kick: Kick) -> Bool { kick.ball.path().any(ball => ball.contact is :pane(_)) }
+
+test "a seed fixes the day" {
+  expect plan_day(7) == plan_day(7) and plan_day(7) != plan_day(8)
+}
+
+test "a day has sixty kicks, of which many are bound for stone" (seed: Int) {
+  kicks = plan_day(seed)
+  expect kicks.size == 60 and kicks.count(is_threat) == 33
+  for index in 1..kicks.size { expect kicks[index].tick > kicks[index - 1].tick + 30 }
+
+  // Each comes from a child's foot, and leaves more than a second to react.
+  for kick in kicks {
+    expect kick.ball.position == kick.child.place(kick.tick)
+    expect kick.ball.path().first_items(36).all(ball => ball.position.z > 2.0)
+  }
+}
+
+test "every child threatens the glass, and Pip does it off a buttress" {
+  threats = plan_day(1).filter(is_threat)
+  expect Child.all.all(child => threats.any(kick => kick.child == child))
+  for kick in threats.filter(kick => kick.child is :pip) {
+    expect kick.ball.path().any(ball => ball.contact is :buttress)
+  }
+}
+
+test "a curling kick still arrives where it's aimed" {
+  target = vec3(1.0, 6.0, 0.0)
+  var ball = aimed(vec3(-2.0, 0.0, yard_z), target, vec3(-0.2, 0.4, 0.0), 78)
+  for _ in 0..78 { ball = ball.drifted() }
+  expect (ball.position - target).length() < 0.2
+}
