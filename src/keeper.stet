@@ -114,13 +114,13 @@ pub fn Keeper.advance(edit self) {
   if @ticks_left > 1 { @ticks_left -= 1 } else { @begin(pose_after(@pose)) }
 }
 
-// A punch sends the ball sideways with its spin still on it. A square one also drives it out from
-// the wall, while one at full stretch leaves it drifting in.
+// A punch sends the ball sideways with its spin still on it. A square one all but stops it coming
+// in, while one at a stretch leaves it time to reach the wall after a buttress has turned it back.
 fn Keeper.punched(self, ball: Ball, reach_x: F64) -> Ball {
   offset = ball.position.x - meters(@x)
   sign = if @pose is :diving or offset == 0.0 { F64(@facing.sign) } else { offset.sign() }
   stretch = offset.abs() / reach_x
-  velocity = vec3(sign * 9.0, 3.2, 1.0 - 2.4 * stretch)
+  velocity = vec3(sign * 11.0, 2.8, -0.6 - 2.6 * stretch)
   Ball { ..ball, velocity, has_bounced: true }
 }
 

@@ -79,11 +79,14 @@ test "a catch occupies both hands for a second and a half" {
   expect keeper.meet(incoming(0.0)) == :hold
 }
 
-test "a square punch goes out from the wall, and a stretched one drifts in" {
-  expect meeting([:punch], incoming(0.1)) is some(:punch(square))
-    and square.velocity.x > 0.0
-    and square.velocity.z > 0.0
-  expect meeting([:punch], incoming(-1.2)) is some(:punch(stretched))
-    and stretched.velocity.x < 0.0
-    and stretched.is_incoming()
+// What the ball meets after he punches it from the middle of the window.
+fn contacts_after_punch(x: F64) -> List<flight.Contact> {
+  still = Ball { ..incoming(x), spin: vec3(0.0, 0.0, 0.0) }
+  some(:punch(ball)) = meeting([:punch], still) else panic("he missed")
+  ball.path().map(later => later.contact).filter(contact => contact is not :air)
+}
+
+test "a square punch rattles between the buttresses, and a stretched one comes back at the glass" {
+  expect contacts_after_punch(0.05) == [:buttress, :buttress, :out_of_play]
+  expect contacts_after_punch(each(-1.0, 1.0)) is [:buttress, :pane(_)]
 }

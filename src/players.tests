@@ -1,0 +1,49 @@
+// Stand-ins for a person at the keys.
+import ./children
+import ./flight { Ball }
+import ./game { Game }
+import ./keeper { Command }
+
+// `catcher` and `puncher` read every ball perfectly, and always stop it in the one way.
+pub type Player = idler | catcher | puncher
+
+// A ball that's bound for a whole pane, as it will be when it comes within reach.
+data Danger { ticks: Int, ball: Ball }
+
+fn nearest_danger(day: Game) -> Danger? {
+  dangers = day.yard.shots.filter_map(each => {
+    path = (try each.ball()).path()
+    :pane(pane) = (try path.last()).contact else return none
+    if not day.yard.rose.is_whole(pane) { return none }
+    ticks = try path.find_where(ball => ball.position.z <= keeper.reach_z and ball.is_incoming())
+    Danger { ticks, ball: path[ticks] }
+  })
+
+  copy dangers.min_by(danger => danger.ticks)
+}
+
+// The player presses at most one key in every four ticks.
+pub fn Player.command(self, day: Game) -> Command? {
+  if self is :idler or day.tick % 4 != 0 { return none }
+  danger = try nearest_danger(day)
+  height = danger.ball.position.y - keeper.meters(keeper.plank_height(day.keeper.plank))
+  offset = danger.ball.position.x - keeper.meters(day.keeper.goal_x)
+  if height > 2.7 and day.keeper.plank < 2 { return :climb_up }
+  if height < -0.1 and day.keeper.plank > 0 { return :climb_down }
+  if offset.abs() > 0.6 and danger.ticks > 4 {
+    return :run(if offset > 0.0 { :right } else { :left })
+  }
+
+  if danger.ticks > 8 { return none }
+  if self is :catcher { :raise_hands } else { :punch }
+}
+
+pub fn Player.play(self, seed: Int) -> Game {
+  var day = Game.new(children.plan_day(seed))
+  while not day.is_over() {
+    if @command(day) is some(command) { day.obey(command) }
+    day.advance()
+  }
+
+  day
+}
