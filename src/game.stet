@@ -1,5 +1,5 @@
 // A day's play: the children's kicks, the keeper and the window, moved on a tick at a time.
-import ./children { Kick }
+import ./children { Kick, Period }
 import ./flight { ticks_per_second }
 import ./keeper { Command, Keeper }
 import ./yard { Yard }
@@ -23,6 +23,11 @@ pub fn Game.new(take kicks: List<Kick>) -> Game {
 }
 
 pub fn Game.next_kick(self) -> Kick? { copy @kicks.get(@yard.shots.size) }
+
+// A period begins halfway through the lull before its first kick.
+pub fn Game.period(self) -> Period {
+  @kicks.last_where(kick => kick.tick - children.lull / 2 <= @tick)?.period else :morning
+}
 
 pub fn Game.is_over(self) -> Bool {
   @next_kick() is none

@@ -1,0 +1,46 @@
+// A day on which one ball has been flying for this long.
+fn day_with(ball: Ball, ticks: Int) -> Game {
+  var day = Game.new([children.Kick { tick: 1, period: :lunch, child: :marta, ball }])
+  for _ in 0..=ticks { day.advance() }
+  day
+}
+
+fn kicked(spin: cathedral.Vector) -> Ball {
+  Ball { position: vec3(2.0, 0.0, 14.0), velocity: vec3(0.5, 8.5, -6.0), spin }
+}
+
+const straight = kicked(vec3(0.0, 0.0, 0.0))
+
+fn places_of(glyph: Char, day: Game) -> List<(Int, Int)> {
+  var places = List<(Int, Int)>()
+  for row, line in draw(160, 44, day, :glyphs).text().lines() {
+    for column, shown in line.char_list() {
+      if shown == glyph { places.push((column, row)) }
+    }
+  }
+
+  places
+}
+
+// In pixels, of which a row has two.
+fn gap_to_shadow(day: Game) -> Int {
+  (ball, shadow) = (places_of('O', day)[0], places_of('%', day)[0])
+  (ball.0 - shadow.0).abs() + 2 * (ball.1 - shadow.1).abs()
+}
+
+test "a ball shrinks and closes on its shadow as it nears the wall" {
+  (far, near) = (day_with(straight, 20), day_with(straight, 62))
+  expect places_of('O', far).size > places_of('O', near).size > 0
+  expect gap_to_shadow(far) > gap_to_shadow(near) + 5
+}
+
+test "a mark shows which way the spin will bend a ball" {
+  expect spin_mark(straight) is none
+  expect spin_mark(kicked(vec3(0.0, 0.1, 0.0))) == '<'
+  expect spin_mark(kicked(vec3(0.0, -0.4, 0.0))) == '»'
+
+  curling = day_with(kicked(vec3(0.0, 0.4, 0.0)), 10)
+  expect places_of('«', curling)[0].0 < places_of('O', curling)[0].0
+  dipping = day_with(kicked(vec3(-0.3, 0.0, 0.0)), 10)
+  expect places_of('v', dipping)[0].1 > places_of('O', dipping)[0].1
+}
