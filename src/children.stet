@@ -1,6 +1,7 @@
 // The children, and the whole day's kicks, which a seed fixes before play begins.
 import random { Rng }
 import vectors { vec3 }
+import ./camera
 import ./cathedral { Vector }
 import ./flight { Ball, ticks_per_second }
 import ./window
@@ -14,7 +15,7 @@ pub table Child | title: Str | home_x: F64 | ticks: Int | curl: F64 | dip: F64 |
   marta         | "Marta"    | -2.2        | 78         | 0.42      | 0.0      | false
   big_tom       | "Big Tom"  | 0.0         | 62         | 0.0       | 0.0      | false
   yusuf         | "Yusuf"    | 2.2         | 78         | -0.42     | 0.0      | false
-  odile         | "Odile"    | 4.4         | 88         | 0.0       | 0.4      | false
+  odile         | "Odile"    | 4.4         | 82         | 0.0       | 0.4      | false
 }
 
 // Where a child's feet are. They jog about on their own patches of the yard.
@@ -59,10 +60,11 @@ fn Child.attempt(self, edit rng: Rng, tick: Int, period: Period) -> Ball {
   aimed(@place(tick), target, spin, @ticks * period.pace / 100)
 }
 
-// A threat ends at a pane. Any other kick stays clear of the whole rose, since nobody could tell
-// in time that it would hit the tracery.
+// A kick stays in view all the way in. A threat ends at a pane, and any other kick stays clear of
+// the whole rose, since nobody could tell in time that it would hit the tracery.
 fn is_as_planned(kick: Ball, is_threat: Bool) -> Bool {
   path = kick.path()
+  if path.any(ball => ball.is_incoming() and not camera.can_see(ball.position)) { return false }
   if is_threat { return path.any(ball => ball.contact is :pane(_)) }
   not path.any(ball => {
     ball.position.z == 0.0 and (ball.position.xy() - window.center).length() < window.radius

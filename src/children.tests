@@ -24,6 +24,12 @@ test "every child threatens the glass, and Pip does it off a buttress" {
   }
 }
 
+test "a ball is on the screen all the way in, and over many days every pane is threatened" {
+  balls = [1, 2, 3, 4].flat_map(plan_day).flat_map(kick => kick.ball.path())
+  expect balls.all(ball => camera.can_see(ball.position) or not ball.is_incoming())
+  for pane in 0..window.pane_count { expect balls.any(ball => ball.contact == :pane(pane)) }
+}
+
 test "a curling kick still arrives where it's aimed" {
   target = vec3(1.0, 6.0, 0.0)
   var ball = aimed(vec3(-2.0, 0.0, yard_z), target, vec3(-0.2, 0.4, 0.0), 78)

@@ -7,7 +7,7 @@ pub const ticks_per_second = 30
 const tick_seconds = 1.0 / F64(ticks_per_second)
 
 // This is less than the Earth's, so that there's time to read a shot.
-pub const gravity = 4.5
+const gravity = 3.2
 
 // The shares of its speed into a surface, and of its spin, that a ball keeps when it bounces.
 const stone_bounce = 0.85

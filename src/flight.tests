@@ -2,7 +2,7 @@ const no_spin: Vector = vec3(0.0, 0.0, 0.0)
 
 // With no spin, this reaches the wall after two seconds, at the given place.
 fn shot_at(x: F64, y: F64, spin: Vector = no_spin) -> Ball {
-  Ball { position: vec3(0.0, 0.0, 14.0), velocity: vec3(x / 2.0, y / 2.0 + 4.5, -7.0), spin }
+  Ball { position: vec3(0.0, 0.0, 14.0), velocity: vec3(x / 2.0, y / 2.0 + gravity, -7.0), spin }
 }
 
 fn contacts(ball: Ball) -> List<Contact> {
@@ -35,7 +35,7 @@ test "a buttress turns a ball back from its front, and toward the glass from its
 }
 
 test "a ball can skip off the yard, or clear an aisle's roof" {
-  expect contacts(shot_at(0.0, -3.0)) == [:ground, :wall, :out_of_play]
+  expect contacts(shot_at(0.0, -2.0)) == [:ground, :wall, :out_of_play]
   expect contacts(shot_at(12.0, 8.0)) == [:out_of_play]
 }
 

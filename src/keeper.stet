@@ -120,7 +120,7 @@ fn Keeper.punched(self, ball: Ball, reach_x: F64) -> Ball {
   offset = ball.position.x - meters(@x)
   sign = if @pose is :diving or offset == 0.0 { F64(@facing.sign) } else { offset.sign() }
   stretch = offset.abs() / reach_x
-  velocity = vec3(sign * 11.0, 2.8, -0.6 - 2.6 * stretch)
+  velocity = vec3(sign * 11.0, 1.8, -0.6 - 2.6 * stretch)
   Ball { ..ball, velocity, has_bounced: true }
 }
 

@@ -87,6 +87,6 @@ fn contacts_after_punch(x: F64) -> List<flight.Contact> {
 }
 
 test "a square punch rattles between the buttresses, and a stretched one comes back at the glass" {
-  expect contacts_after_punch(0.05) == [:buttress, :buttress, :out_of_play]
+  expect contacts_after_punch(0.05) == [:buttress, :buttress, :wall, :out_of_play]
   expect contacts_after_punch(each(-1.0, 1.0)) is [:buttress, :pane(_)]
 }

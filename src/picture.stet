@@ -62,6 +62,11 @@ pub fn Picture.pixel_at(self, point: Point) -> (Int, Int) {
   (x.to_int() else panic("a point is finite"), y.to_int() else panic("a point is finite"))
 }
 
+// Returns how many pixels a length covers, which is at least one.
+pub fn Picture.pixels_in(self, length: F64) -> Int {
+  max((length * @scale).round().to_int() else panic("a length is finite"), 1)
+}
+
 // Anything outside the picture is left out. A cell takes the glyph only if it's mostly covered.
 pub fn Picture.dab(edit self, x: Int, y: Int, paint: Paint, opacity: F64 = 1.0) {
   if not (0 <= x < @columns and 0 <= y < 2 * @rows) { return }
@@ -104,7 +109,7 @@ pub fn Picture.disc(edit self, center: Point, radius: F64, paint: Paint, opacity
   }
 }
 
-// Fills the box between two corners. It's always at least a pixel wide and high.
+// Fills the box between two corners.
 pub fn Picture.box(
   edit self,
   top_left: Point,
@@ -113,9 +118,9 @@ pub fn Picture.box(
   opacity: F64 = 1.0,
 ) {
   (left, top) = @pixel_at(top_left)
-  (right, bottom) = @pixel_at(bottom_right)
-  for y in top..max(bottom, top + 1) {
-    for x in left..max(right, left + 1) { @dab(x, y, paint, opacity) }
+  size = (bottom_right - top_left).abs()
+  for y in top..top + @pixels_in(size.y) {
+    for x in left..left + @pixels_in(size.x) { @dab(x, y, paint, opacity) }
   }
 }
 

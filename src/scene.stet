@@ -1,13 +1,14 @@
 // Everything that moves, drawn over the scenery from the back to the front.
 import vectors { vec2, vec3 }
 import extra/tui
+import ./camera { project }
 import ./cathedral
 import ./children { Child }
 import ./flight { Ball }
 import ./game { Game }
 import ./keeper { Keeper, meters }
 import ./picture { Look, Picture, paint }
-import ./scenery { project }
+import ./scenery
 import ./sprites { Gait, Outfit }
 
 const caretaker = Outfit { hair: 0x30302c, face: 0xffd0a8, shirt: 0xff8410, legs: 0xe8e0c8 }

@@ -6,7 +6,7 @@ fn day_with(ball: Ball, ticks: Int) -> Game {
 }
 
 fn kicked(spin: cathedral.Vector) -> Ball {
-  Ball { position: vec3(2.0, 0.0, 14.0), velocity: vec3(0.5, 8.5, -6.0), spin }
+  Ball { position: vec3(2.0, 0.0, 14.0), velocity: vec3(0.5, 6.8, -6.0), spin }
 }
 
 const straight = kicked(vec3(0.0, 0.0, 0.0))

@@ -1,22 +1,13 @@
-// The cathedral and its yard, as seen by someone who stands behind the children.
-import vectors { vec2, vec3 }
-import ./cathedral { Vector }
+// The cathedral and its yard.
+import vectors { vec2 }
+import ./camera
+import ./cathedral
 import ./children { Period }
 import ./picture { Color, Paint, Picture, View, hex, paint }
 import ./stained_glass { grain }
 import ./window { Point, Window }
 
-const eye: Vector = vec3(0.0, 1.5, 30.0)
-const view = View { center: vec2(0.0, 4.42), width: 15.0, height: 11.8 }
-
-// How much larger a thing looks at this distance from the wall than on it.
-pub fn magnification(z: F64) -> F64 { eye.z / (eye.z - z) }
-
-// Returns the point on the wall that a place is seen in front of.
-pub fn project(place: Vector) -> Point { eye.xy() + (place - eye).xy() * magnification(place.z) }
-
-// Returns what's in front of a point on the wall, at this distance from it.
-fn in_front(point: Point, z: F64) -> Vector { Vector.of(point, 0.0).mix(eye, z / eye.z) }
+const view = View { center: camera.center, width: camera.width, height: camera.height }
 
 data Light { stone: Color, high_sky: Color, low_sky: Color }
 
@@ -53,7 +44,7 @@ fn wall(point: Point, stone: Color) -> Paint {
 }
 
 fn paint_at(point: Point, rose: Window, light: Light) -> Paint {
-  front = in_front(point, cathedral.buttress_depth)
+  front = camera.in_front(point, cathedral.buttress_depth)
   if front.y >= 0.0 and cathedral.buttress_inner_x < front.x.abs() < cathedral.buttress_outer_x {
     is_ledge = front.y.floor_mod(2.4) > 2.15
     return Paint { color: light.stone * (if is_ledge { 0.9 } else { 1.17 }), glyph: 'H' }

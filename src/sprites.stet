@@ -45,8 +45,7 @@ pub table child_sprite(gait: Gait) -> Str {
 pub fn draw(edit canvas: Picture, sprite: Str, outfit: Outfit, feet: Point, facing: Side) {
   rows = sprite.words().list()
   letters = rows[0].size
-  zoom = canvas.scale * dot
-  (width, height) = (pixels(letters, zoom), pixels(rows.size, zoom))
+  (width, height) = (canvas.pixels_in(F64(letters) * dot), canvas.pixels_in(F64(rows.size) * dot))
   (middle, bottom) = canvas.pixel_at(feet)
 
   var dabs = List<(Int, Int, Paint)>()
@@ -65,8 +64,4 @@ pub fn draw(edit canvas: Picture, sprite: Str, outfit: Outfit, feet: Point, faci
   }
 
   for (x, y, part) in dabs { canvas.dab(x, y, part) }
-}
-
-fn pixels(letters: Size, zoom: F64) -> Int {
-  (F64(letters) * zoom).round().to_int() else panic("a picture's scale is finite")
 }

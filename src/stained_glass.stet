@@ -30,7 +30,8 @@ fn glass_paint(glass: Glass, point: Point, rose: Window, light: F64) -> Paint {
   (ground, medallion) = colors_of(glass.pane)
   piece = grain(vec2(point.x + point.y, point.x - point.y) * 2.6)
   if rose.is_whole(glass.pane) {
-    color = if glass.inset > 0.38 { medallion } else { ground }
+    is_lead = glass.inset < 0.05 or 0.34 < glass.inset < 0.38
+    color = if is_lead { ground * 0.5 } else if glass.inset >= 0.38 { medallion } else { ground }
     return Paint { color: color * (light * (0.88 + 0.2 * piece)), glyph: '+' }
   }
 
