@@ -2,10 +2,16 @@
 import ./children
 import ./game { Game }
 import ./keeper { Command }
+import ./news { News }
 
 pub type Stage = playing | paused
 
-pub type App { pub readonly seed: Int, pub readonly stage: Stage, pub readonly day: Game }
+pub type App {
+  pub readonly seed: Int,
+  pub readonly stage: Stage,
+  pub readonly day: Game,
+  pub readonly recent: List<News> = [],
+}
 
 pub fn App.new(seed: Int) -> App {
   App { seed, stage: :playing, day: Game.new(children.plan_day(seed)) }
@@ -26,5 +32,8 @@ pub fn App.obey(edit self, command: Command) {
 pub fn App.advance(edit self) {
   claim if old @stage is not :playing { identical(self, old self) }
 
-  if @stage is :playing { @day.advance() }
+  if @stage is not :playing { return }
+  before = @day
+  @day.advance()
+  news.update(edit @recent, before, @day)
 }

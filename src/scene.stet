@@ -4,9 +4,11 @@ import extra/tui
 import ./camera { project }
 import ./cathedral
 import ./children { Child }
+import ./effects
 import ./flight { Ball }
 import ./game { Game }
 import ./keeper { Keeper, meters }
+import ./news { News }
 import ./picture { Look, Picture, paint }
 import ./scenery
 import ./sprites { Gait, Outfit }
@@ -123,7 +125,7 @@ fn put_spin_mark(edit frame: tui.Frame, canvas: Picture, ball: Ball) {
   frame.put(x, y.floor_div(2), "{mark}", style)
 }
 
-pub fn draw(columns: Size, rows: Size, day: Game, look: Look) -> tui.Frame {
+pub fn draw(columns: Size, rows: Size, day: Game, recent: [News], look: Look) -> tui.Frame {
   var canvas = scenery.draw(columns, rows, day.yard.rose, day.period())
   balls = day.yard.shots
     .filter_map(each => each.ball())
@@ -133,6 +135,7 @@ pub fn draw(columns: Size, rows: Size, day: Game, look: Look) -> tui.Frame {
   draw_scaffolding(edit canvas)
   for ball in balls { draw_shadow(edit canvas, ball) }
   draw_keeper(edit canvas, day.keeper, day.tick)
+  for item in recent { effects.draw(edit canvas, item, day.tick) }
   draw_children(edit canvas, day)
   draw_pass(edit canvas, day)
   for ball in balls { draw_ball(edit canvas, ball, day.tick) }

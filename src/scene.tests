@@ -13,7 +13,7 @@ const straight = kicked(vec3(0.0, 0.0, 0.0))
 
 fn places_of(glyph: Char, day: Game) -> List<(Int, Int)> {
   var places = List<(Int, Int)>()
-  for row, line in draw(160, 44, day, :glyphs).text().lines() {
+  for row, line in draw(160, 44, day, [], :glyphs).text().lines() {
     for column, shown in line.char_list() {
       if shown == glyph { places.push((column, row)) }
     }

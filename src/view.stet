@@ -5,6 +5,7 @@ import ./app { App }
 import ./flight
 import ./game { Game }
 import ./keeper { Command }
+import ./news { Event, News }
 import ./picture { Look }
 import ./scene
 import ./window
@@ -40,22 +41,38 @@ fn put_centered(edit frame: Frame, row: Int, text: Str, style: Style) {
   frame.put((frame.columns - text.char_count()) / 2, row, text, style)
 }
 
-fn draw_play(edit frame: Frame, day: Game, look: Look) {
+fn style_of(event: Event) -> Style {
+  match event {
+    :saved(_) => Style { ..heading, color: :rgb(128, 255, 144) }
+    :shattered(..) | :own_goal(_) => Style { ..heading, color: :rgb(255, 112, 112) }
+    else => bar
+  }
+}
+
+fn draw_top_bar(edit frame: Frame, day: Game, recent: [News]) {
+  frame.put(1, 0, "{day.period().title} {day.yard.shots.size}/{day.kicks.size}", heading)
+  panes = "Panes {day.yard.rose.whole_count()}/{window.pane_count}"
+  score = "{panes}  Saves {day.yard.count(:saved)}"
+  frame.put(frame.columns - 1 - score.size, 0, score, heading)
+
+  latest = recent.last_where(item => item.event.comment() is not none)
+  if latest is some(item) and item.event.comment() is some(comment) {
+    put_centered(edit frame, 0, comment, style_of(item.event))
+  }
+}
+
+fn draw_play(edit frame: Frame, app: App, look: Look) {
   require frame.rows >= min_rows
 
-  frame.put_frame(0, 1, scene.draw(frame.columns, frame.rows - 2, day, look))
+  frame.put_frame(0, 1, scene.draw(frame.columns, frame.rows - 2, app.day, app.recent, look))
   for row in [0, frame.rows - 1] { frame.put(0, row, " ".repeat(frame.columns), bar) }
-  frame.put(1, 0, day.period().title, heading)
-  panes = "Panes {day.yard.rose.whole_count()}/{window.pane_count}"
-  put_centered(edit frame, 0, "{panes}   Saves {day.yard.count(:saved)}", bar)
-  kicks = "Kick {day.yard.shots.size}/{day.kicks.size}"
-  frame.put(frame.columns - 1 - kicks.size, 0, kicks, bar)
+  draw_top_bar(edit frame, app.day, app.recent)
   keys = "←→ run  ↑↓ climb  C catch  X punch  Z dive  P pause  Q quit"
   put_centered(edit frame, frame.rows - 1, keys, bar)
 }
 
 fn draw(edit frame: Frame, app: App, look: Look) {
-  draw_play(edit frame, app.day, look)
+  draw_play(edit frame, app, look)
   if app.stage is :paused {
     put_centered(edit frame, frame.rows / 2, "  Paused. Press P to play on.  ", heading)
   }

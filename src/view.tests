@@ -28,7 +28,7 @@ fn Player.render(edit self) -> Frame {
 test "the screen has the score and the keys" {
   var player = Player.new()
   screen = player.play("")
-  expect screen.contains("Morning break") and screen.contains("Panes 19/19   Saves 0")
+  expect screen.contains("Morning break") and screen.contains("Panes 19/19  Saves 0")
   expect screen.contains("C catch")
 }
 
@@ -45,6 +45,13 @@ test "each hand's keys catch, punch and dive" {
     _ = player.play("{key}")
     expect player.app.day.keeper.pose == pose
   }
+}
+
+test "a broken pane is announced and counted" {
+  var player = Player.new(72, 22)
+  while player.app.day.yard.rose.whole_count() == 19 { player.app.advance() }
+  screen = player.play("")
+  expect screen.contains(" breaks a pane! ") and screen.contains("Panes 18/19")
 }
 
 test "a pause stops the balls and the keeper" {
