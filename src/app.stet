@@ -4,24 +4,30 @@ import ./game { Game }
 import ./keeper { Command }
 import ./news { News }
 
-pub type Stage = playing | paused
+pub type Stage = opening | playing | paused | final
 
 pub type App {
-  pub readonly seed: Int,
+  pub readonly seed: u32,
   pub readonly stage: Stage,
   pub readonly day: Game,
   pub readonly recent: List<News> = [],
 }
 
-pub fn App.new(seed: Int) -> App {
-  App { seed, stage: :playing, day: Game.new(children.plan_day(seed)) }
+pub fn App.new(seed: u32, stage: Stage = :opening) -> App {
+  App { seed, stage, day: Game.new(children.plan_day(seed)) }
 }
 
 pub fn App.pause(edit self) {
   if @stage is :playing { @stage = :paused }
 }
 
-pub fn App.carry_on(edit self) { @stage = :playing }
+pub fn App.carry_on(edit self) {
+  if @stage is :final { self = App.new(@seed +% 1, :playing) } else { @stage = :playing }
+}
+
+pub fn App.replay(edit self) {
+  if @stage is :final { self = App.new(@seed, :playing) }
+}
 
 pub fn App.obey(edit self, command: Command) {
   claim if old @stage is not :playing { identical(self, old self) }
@@ -36,4 +42,5 @@ pub fn App.advance(edit self) {
   before = @day
   @day.advance()
   news.update(edit @recent, before, @day)
+  if @day.is_over() { @stage = :final }
 }

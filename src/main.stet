@@ -40,7 +40,7 @@ fn run_on_screen(edit app: App) -> ui.Ending {
 
 fn main() -> u8 {
   options = cli.read<Options>("rose-window") catch e { return cli.report(e) }
-  var app = App.new(options.seed.map(seed => Int(seed)) else Random.below(random_days))
+  var app = App.new(options.seed else u32(Random.below(random_days)))
   ending = run_on_screen(edit app) catch e {
     return io.report(1, "rose-window: can't use the terminal: {e}")
   }

@@ -2,6 +2,8 @@
 import extra/term_ui as ui
 import extra/tui { Frame, Key, Style }
 import ./app { App }
+import ./cards { heading, plain }
+import ./children { Period }
 import ./flight
 import ./game { Game }
 import ./keeper { Command }
@@ -12,9 +14,6 @@ import ./window
 
 const min_columns = 72
 const min_rows = 22
-
-const bar = Style { color: :rgb(232, 224, 208), background: :rgb(20, 16, 30) }
-const heading = Style { ..bar, color: :rgb(255, 208, 96), bold: true }
 
 table command_for(key: Key) -> Command? {
   :left or :char('a')                    => :run(:left)
@@ -33,6 +32,7 @@ fn press(edit app: App, key: Key) {
     :char('q') => ui.quit()
     :char('p') | :escape => if app.stage is :paused { app.carry_on() } else { app.pause() }
     :enter => app.carry_on()
+    :char('r') => app.replay()
     else => {}
   }
 }
@@ -45,7 +45,7 @@ fn style_of(event: Event) -> Style {
   match event {
     :saved(_) => Style { ..heading, color: :rgb(128, 255, 144) }
     :shattered(..) | :own_goal(_) => Style { ..heading, color: :rgb(255, 112, 112) }
-    else => bar
+    else => plain
   }
 }
 
@@ -61,20 +61,41 @@ fn draw_top_bar(edit frame: Frame, day: Game, recent: [News]) {
   }
 }
 
+table advice(period: Period) -> Str {
+  :morning      => "Follow the shadow, and press C just before the ball arrives."
+  :lunch        => "When two come at once, punch the first with X."
+  :after_school => "Nobody wants to go home. Leave what you can to the stone."
+}
+
+// The banner is up from the start of a period until just before its first kick.
+fn draw_banner(edit frame: Frame, day: Game) {
+  first = day.kicks.first_where(kick => kick.period == day.period()) else return
+  if day.tick > first.tick - 15 { return }
+  for row in 2..=3 { put_centered(edit frame, row, " ".repeat(64), plain) }
+  put_centered(edit frame, 2, first.period.title, heading)
+  put_centered(edit frame, 3, advice(first.period), plain)
+}
+
 fn draw_play(edit frame: Frame, app: App, look: Look) {
   require frame.rows >= min_rows
 
   frame.put_frame(0, 1, scene.draw(frame.columns, frame.rows - 2, app.day, app.recent, look))
-  for row in [0, frame.rows - 1] { frame.put(0, row, " ".repeat(frame.columns), bar) }
+  for row in [0, frame.rows - 1] { frame.put(0, row, " ".repeat(frame.columns), plain) }
   draw_top_bar(edit frame, app.day, app.recent)
+  draw_banner(edit frame, app.day)
   keys = "←→ run  ↑↓ climb  C catch  X punch  Z dive  P pause  Q quit"
-  put_centered(edit frame, frame.rows - 1, keys, bar)
+  put_centered(edit frame, frame.rows - 1, keys, plain)
 }
 
 fn draw(edit frame: Frame, app: App, look: Look) {
-  draw_play(edit frame, app, look)
-  if app.stage is :paused {
-    put_centered(edit frame, frame.rows / 2, "  Paused. Press P to play on.  ", heading)
+  match app.stage {
+    :opening => cards.draw_opening(edit frame, look)
+    :playing => draw_play(edit frame, app, look)
+    :paused => {
+      draw_play(edit frame, app, look)
+      put_centered(edit frame, frame.rows / 2, "  Paused. Press P to play on.  ", heading)
+    }
+    :final => cards.draw_final(edit frame, app.day.yard, app.seed, look)
   }
 }
 

@@ -6,7 +6,7 @@ const up = "\x1b[A"
 type Player { app: App, session: ui.Session }
 
 fn Player.new(columns: Int = 80, rows: Int = 24) -> Player {
-  Player { app: App.new(1), session: ui.Session.new((columns, rows)) }
+  Player { app: App.new(1, :playing), session: ui.Session.new((columns, rows)) }
 }
 
 // Types the keys, lets some ticks go by, and returns the text on the screen.
@@ -52,6 +52,24 @@ test "a broken pane is announced and counted" {
   while player.app.day.yard.rose.whole_count() == 19 { player.app.advance() }
   screen = player.play("")
   expect screen.contains(" breaks a pane! ") and screen.contains("Panes 18/19")
+}
+
+test "the instructions stay up until Enter, and then advice does until the first kick" {
+  var player = Player { ..Player.new(), app: App.new(1) }
+  expect player.play("pcr", 3).contains("KEEPER OF THE ROSE WINDOW") and player.app.day.tick == 0
+  expect player.play("\r", 3).contains("Follow the shadow") and player.app.day.tick == 3
+  while player.app.day.yard.shots.is_empty() { player.app.advance() }
+  expect not player.play("").contains("Follow the shadow")
+}
+
+test "the final view outlasts stray keys, and leads to the same day or the next" {
+  var player = Player.new()
+  while player.app.stage is :playing { player.app.advance() }
+  expect player.play("cxz p" + left, 3).contains("of 19 panes survived")
+
+  (key, seed) = each(("r", u32(1)), ("\r", 2))
+  expect player.play(key).contains("Panes 19/19  Saves 0")
+  expect player.app.day.kicks == children.plan_day(seed)
 }
 
 test "a pause stops the balls and the keeper" {

@@ -1,0 +1,95 @@
+// The opening and final views: the window on the left, and a few lines of text on the right.
+import extra/tui { Frame, Style }
+import ./picture { Look }
+import ./stained_glass
+import ./window { Window, pane_count }
+import ./yard { Yard }
+
+pub const plain = Style {
+  color: :rgb(232, 224, 208),
+  background: stained_glass.night.on_terminal(),
+}
+
+pub const heading = Style { ..plain, color: :rgb(255, 208, 96), bold: true }
+
+const text_columns = 38
+
+// A line that begins with # is a heading.
+const instructions = """
+  #KEEPER OF THE ROSE WINDOW
+
+  The children are playing soccer, and
+  you're up on the scaffolding.
+
+  A ball shrinks as it flies in, and
+  meets its shadow at the wall. Get to
+  the shadow. Spin marks (« < v > »)
+  show which way it will bend. Leave
+  the ones that will only hit stone.
+
+  ← →  Run a stride      (or A D)
+  ↑ ↓  Climb a story     (or W S)
+  C    Catch: safe, but fills your
+       hands for a moment
+  X    Punch: quick, but the ball
+       stays live
+  Z    Dive the way you're facing
+
+  #Enter to begin, Q to quit
+  """
+
+table deans_remark(panes: Int) -> Str {
+  19      => "Not a crack! You shall have a\nstatue, with gloves on."
+  16..=18 => "The glazier will be in and out\nbefore lunch. Bless you."
+  12..=15 => "Still a rose, if a little\npast its best."
+  7..=11  => "The choir has been asking for\nmore fresh air."
+  else    => "We shall call it the Rose\nOpening from now on."
+}
+
+fn report(yard: Yard, seed: u32) -> Text {
+  panes = yard.rose.whole_count()
+  """
+    #EVENSONG, DAY {seed}
+
+    #{panes} of {pane_count} panes survived
+
+    Saves               {yard.count(:saved)}
+    Well left           {yard.count(:left)}
+    Needless touches    {yard.count(:needless)}
+
+    The Dean looks up, and says:
+    "{deans_remark(panes)}"
+
+    #Enter  Play the next day
+    #R      Play this day again
+    #Q      Quit
+    """
+}
+
+fn draw_card(edit frame: Frame, rose: Window, text: Str, look: Look) {
+  require frame.columns > text_columns
+
+  for row in 0..frame.rows { frame.put(0, row, " ".repeat(frame.columns), plain) }
+  picture_columns = min(frame.columns - text_columns, 2 * frame.rows + 4)
+  margin = (frame.columns - text_columns - picture_columns) / 2
+  frame.put_frame(
+    margin,
+    0,
+    stained_glass.portrait(picture_columns, frame.rows, rose).to_frame(look),
+  )
+
+  lines = text.lines()
+  for index, line in lines {
+    style = if line.starts_with("#") { heading } else { plain }
+    row = (frame.rows - lines.size) / 2 + index
+    frame.put(margin + picture_columns + 1, row, line.trim_prefix("#"), style)
+  }
+}
+
+pub fn draw_opening(edit frame: Frame, look: Look) {
+  draw_card(edit frame, Window.new(), instructions, look)
+}
+
+pub fn draw_final(edit frame: Frame, yard: Yard, seed: u32, look: Look) {
+  draw_card(edit frame, yard.rose, report(yard, seed), look)
+}
