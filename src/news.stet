@@ -28,7 +28,7 @@ pub fn Event.comment(self) -> Text? {
     :punched => "Punched. It's still live!"
     :shattered(_, child) => "{child.title} breaks a pane!"
     :own_goal(_) => "Your punch broke a pane!"
-    :saved(child) => "A save from {child.title}!"
+    :saved(child) => "Saved! Bad luck, {child.title}."
     :needless => "No save: it was harmless."
     :left => "Well left."
   }

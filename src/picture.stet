@@ -13,6 +13,12 @@ pub fn hex(rgb: u32) -> Color {
 
 pub fn Color.mix(self, other: Color, share: F64) -> Color { self + (other - self) * share }
 
+// Lightens a dark color until it can be read on black.
+fn Color.legible(self) -> Color {
+  lift = max(140.0 - max(@red, max(@green, @blue)), 0.0)
+  self + Color { red: lift, green: lift, blue: lift }
+}
+
 fn channel(level: F64) -> u8 { u8(level.round().to_int_clamped(0, 255)) }
 
 pub fn Color.on_terminal(self) -> tui.Color { :rgb(channel(@red), channel(@green), channel(@blue)) }
@@ -127,7 +133,7 @@ pub fn Picture.box(
 fn Picture.cell(self, column: Size, row: Size, look: Look) -> (Char, tui.Style) {
   if look is :glyphs {
     last = @cells[row * @columns + column]
-    return (last.glyph, tui.Style { color: last.color.on_terminal() })
+    return (last.glyph, tui.Style { color: last.color.legible().on_terminal(), background: :black })
   }
 
   upper = @pixels[2 * row * @columns + column].on_terminal()

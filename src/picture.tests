@@ -22,6 +22,13 @@ test "a cell shows two pixels" {
   expect picture.cell(1, 0, :pixels).0 == ' '
 }
 
+test "a dark glyph is still legible" {
+  var picture = small()
+  picture.dab(0, 0, paint(0, '%'))
+  expect picture.cell(0, 0, :glyphs)
+    == ('%', tui.Style { color: :rgb(140, 140, 140), background: :black })
+}
+
 test "shapes are cut off at the picture's edge" {
   var picture = small()
   picture.box(vec2(1.0, 9.0), vec2(9.0, 1.0), red)

@@ -46,8 +46,8 @@ fn draw_shadow(edit canvas: Picture, ball: Ball) {
   place = ball.position
   if place.y > cathedral.roof_height(place.x) { return }
   nearness = max(1.0 - place.z / children.yard_z, 0.0)
-  opacity = if ball.is_incoming() { 0.45 + 0.45 * nearness } else { 0.25 }
-  canvas.disc(place.xy(), 0.75 - 0.3 * nearness, paint(0x08061c, '%'), opacity)
+  opacity = if ball.is_incoming() { 0.55 + 0.4 * nearness } else { 0.25 }
+  canvas.disc(place.xy(), 0.75 - 0.3 * nearness, paint(0x040210, '%'), opacity)
 }
 
 // A ball that's on its way out is dull, so that the eye goes to the others.
@@ -58,7 +58,7 @@ fn draw_ball(edit canvas: Picture, ball: Ball, tick: Int) {
     return canvas.disc(center, radius, paint(0xd0d0d0, 'o'), 0.5)
   }
 
-  canvas.disc(center, radius + 0.7 / canvas.scale, paint(0, 'O'), 0.45)
+  canvas.disc(center, radius + 0.7 / canvas.scale, paint(0, ' '), 0.4)
   canvas.disc(center, radius, paint(0xffffff, 'O'))
 
   // A patch rolls across the ball, the way that the spin will take it.

@@ -59,7 +59,7 @@ pub fn draw(edit canvas: Picture, sprite: Str, outfit: Outfit, feet: Point, faci
 
   for (x, y, _) in dabs {
     for (right, down) in [(-1, 0), (1, 0), (0, -1)] {
-      canvas.dab(x + right, y + down, paint(0, ' '), opacity: 0.35)
+      canvas.dab(x + right, y + down, paint(0, ' '), opacity: 0.45)
     }
   }
 

@@ -7,7 +7,8 @@ const frame_width = 0.4
 const diameter = 2.0 * (window.radius + frame_width)
 pub const bounds = View { center: window.center, width: diameter, height: diameter }
 
-pub const hole = paint(0x0c0a12, ' ')
+// This is light enough for a ball's shadow to show on it.
+const hole = hex(0x403c4c)
 
 // A pane's main color, and that of the medallion in its middle.
 pub fn colors_of(pane: Pane) -> (Color, Color) {
@@ -26,7 +27,7 @@ pub fn grain(point: Point) -> F64 {
 }
 
 // A broken pane is a dark hole, with a few shards left around its edge.
-fn glass_paint(glass: Glass, point: Point, rose: Window, light: F64) -> Paint {
+fn glass_paint(glass: Glass, point: Point, rose: Window, light: F64, gloom: Color) -> Paint {
   (ground, medallion) = colors_of(glass.pane)
   piece = grain(vec2(point.x + point.y, point.x - point.y) * 2.6)
   if rose.is_whole(glass.pane) {
@@ -35,12 +36,13 @@ fn glass_paint(glass: Glass, point: Point, rose: Window, light: F64) -> Paint {
     return Paint { color: color * (light * (0.88 + 0.2 * piece)), glyph: '+' }
   }
 
-  if glass.inset < 0.4 * (piece - 0.55) { Paint { ..hole, color: ground * 0.45 } } else { hole }
+  is_shard = glass.inset < 0.4 * (piece - 0.55)
+  Paint { color: if is_shard { ground * 0.55 } else { gloom }, glyph: ' ' }
 }
 
 // The window by day, as the children see it. Returns none outside its frame.
 pub fn by_day(point: Point, rose: Window) -> Paint? {
-  if window.glass_at(point) is some(glass) { return glass_paint(glass, point, rose, 0.88) }
+  if window.glass_at(point) is some(glass) { return glass_paint(glass, point, rose, 0.88, hole) }
   past_glass = (point - window.center).length() - window.radius
   if past_glass < 0.15 { return paint(0xb8a688, '.') }
   if past_glass < frame_width { paint(0x6a5a48, ':') } else { none }
@@ -49,7 +51,7 @@ pub fn by_day(point: Point, rose: Window) -> Paint? {
 pub const night = hex(0x14101e)
 
 fn by_night(point: Point, rose: Window) -> Paint {
-  if window.glass_at(point) is some(glass) { return glass_paint(glass, point, rose, 1.1) }
+  if window.glass_at(point) is some(glass) { return glass_paint(glass, point, rose, 1.1, night) }
   past_glass = (point - window.center).length() - window.radius
   if past_glass < 0.12 { return paint(0x463c48, '.') }
   if past_glass < frame_width { paint(0x302836, '.') } else { Paint { color: night, glyph: ' ' } }

@@ -18,7 +18,7 @@ test "a whole pane is far brighter than a broken one, by day and by night" {
   var broken = Window.new()
   for pane in 0..window.pane_count { _ = broken.strike(pane) }
   point = window.center + each(vec2(0.0, 0.0), vec2(0.0, 1.6), vec2(3.2, 0.0), vec2(0.0, 3.2))
-  expect by_day(point, broken) == hole and by_night(point, broken) == hole
+  expect by_day(point, broken)?.color == hole and by_night(point, broken).color == night
   for whole in [by_day(point, Window.new()), by_night(point, Window.new())] {
     expect whole is some(lit) and lit.color.red + lit.color.green + lit.color.blue > 300.0
   }
