@@ -13,6 +13,10 @@ test "a good keeper keeps most of it, by catching or by punching" {
   expect day.panes() >= 13 and day.yard.count(:saved) >= 20
 }
 
+test "following the shadows, with a person's slow reactions, keeps about half of it or more" {
+  expect Player.follower.play(each(1..=3)).panes() >= 9
+}
+
 test "some punched balls come back off a buttress and break glass" {
   expect Player.puncher.play(1).yard.shots.any(each => {
     each.handling is :punched(flight)

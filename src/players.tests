@@ -3,9 +3,11 @@ import ./children
 import ./flight { Ball }
 import ./game { Game }
 import ./keeper { Command }
+import ./window
 
-// `catcher` and `puncher` read every ball perfectly, and always stop it in the one way.
-pub type Player = idler | catcher | puncher
+// `catcher` and `puncher` read every ball perfectly, and always stop it in the one way. `follower`
+// chases shadows, and catches.
+pub type Player = idler | catcher | puncher | follower
 
 // A ball that's bound for a whole pane, as it will be when it comes within reach.
 data Danger { ticks: Int, ball: Ball }
@@ -22,10 +24,25 @@ fn nearest_danger(day: Game) -> Danger? {
   copy dangers.min_by(danger => danger.ticks)
 }
 
+// Guesses where the nearest ball is going from its shadow as it was a third of a second ago,
+// allowing for neither spin nor bounces.
+fn nearest_shadow(day: Game) -> Danger? {
+  dangers = day.yard.shots.filter_map(each => {
+    if not (each.handling is :untouched and each.as_kicked.ball.is_incoming()) { return none }
+    seen = copy try each.as_kicked.launch.path().get(each.as_kicked.ticks - 10)
+    seconds = (seen.position.z - keeper.reach_z) / -seen.velocity.z
+    position = seen.position + seen.velocity * min(seconds, 0.6)
+    if (position.xy() - window.center).length() > window.radius + 0.5 { return none }
+    Danger { ticks: (try (seconds * 30.0).to_int()) - 10, ball: Ball { ..seen, position } }
+  })
+
+  copy dangers.min_by(danger => danger.ticks)
+}
+
 // The player presses at most one key in every four ticks.
 pub fn Player.command(self, day: Game) -> Command? {
   if self is :idler or day.tick % 4 != 0 { return none }
-  danger = try nearest_danger(day)
+  danger = try (if self is :follower { nearest_shadow(day) } else { nearest_danger(day) })
   height = danger.ball.position.y - keeper.meters(keeper.plank_height(day.keeper.plank))
   offset = danger.ball.position.x - keeper.meters(day.keeper.goal_x)
   if height > 2.7 and day.keeper.plank < 2 { return :climb_up }
@@ -35,7 +52,7 @@ pub fn Player.command(self, day: Game) -> Command? {
   }
 
   if danger.ticks > 8 { return none }
-  if self is :catcher { :raise_hands } else { :punch }
+  if self is :puncher { :punch } else { :raise_hands }
 }
 
 pub fn Player.play(self, seed: Int) -> Game {
