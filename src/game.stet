@@ -2,6 +2,7 @@
 import ./children { Kick, Period }
 import ./flight { ticks_per_second }
 import ./keeper { Command, Keeper }
+import ./window
 import ./yard { Yard }
 
 // The day ends no sooner than this after its last kick.
@@ -44,7 +45,8 @@ pub fn Game.obey(edit self, command: Command) {
 
 // Lets the keeper catch or punch the first ball that he can.
 fn Game.use_hands(edit self) {
-  claim identical(@kicks, old @kicks)
+  claim identical(@kicks, old @kicks) and @yard.rose == (old @yard).rose
+  claim @yard.shots.size == (old @yard).shots.size
 
   // No ball is touched while he holds one, or unless he's trying to.
   claim if old @keeper.pose is not :catching | :punching | :diving { identical(@yard, old @yard) }
@@ -59,7 +61,17 @@ fn Game.use_hands(edit self) {
 }
 
 pub fn Game.advance(edit self) {
-  claim identical(@kicks, old @kicks)
+  claim identical(@kicks, old @kicks) and @yard.shots.size >= (old @yard).shots.size
+
+  // Unless he's trying to stop one, which he can't while he holds one, every ball just flies on.
+  claim if old @keeper.pose is not :catching | :punching | :diving {
+    every index, before in (old @yard).shots { @yard.shots[index].has_flown_on_from(before) }
+  }
+
+  // A broken pane stays broken.
+  claim every pane in 0..window.pane_count {
+    if @yard.rose.is_whole(pane) { (old @yard).rose.is_whole(pane) }
+  }
 
   @tick += 1
   @yard.advance()

@@ -117,3 +117,8 @@ pub spec fn breaks(ball: Ball, rose: Window) -> Pane? {
     none
   }
 }
+
+// Whether the real ball has had one tick of free flight, or else is still caught.
+pub spec fn Shot.has_flown_on_from(self, before: Shot) -> Bool {
+  if before.ball() is some(ball) { identical(@ball(), some(ball.next())) } else { @ball() is none }
+}

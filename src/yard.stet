@@ -21,6 +21,9 @@ pub fn Yard.touch(edit self, index: Size, touch: Touch) {
 
 // Moves every shot on by a tick. If two reach a pane together, the one kicked first breaks it.
 pub fn Yard.advance(edit self) {
+  claim @shots.size == (old @shots).size
+  claim every index, before in old @shots { @shots[index].has_flown_on_from(before) }
+
   // A broken pane stays broken.
   claim every pane in 0..window.pane_count {
     if @rose.is_whole(pane) { (old @rose).is_whole(pane) }
