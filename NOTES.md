@@ -14,3 +14,23 @@
 4. A ball that I catch breaks nothing, but while I hold it I can't stop another.
 5. A ball that I punch stays live, and can still break glass.
 6. The final view shows exactly the panes that survived.
+
+## Other rules
+- Whether a ball would have broken glass is judged at the moment when it would have arrived. If
+  another ball breaks that pane first, the catch is no save. Two balls that are stopped on their way
+  to one pane are two saves.
+- If two balls reach a pane in the same tick, the one that was kicked first breaks it.
+- A ball's center decides what it hits. The tracery is stone, and a broken pane lets a ball through
+  into the nave. Balls don't hit the scaffolding, each other or the keeper's body.
+- A ball is out of play when it lands, though a kick may skip off the yard once on its way in.
+- The keeper reaches only a ball that's coming toward the wall, in his own story of the scaffolding.
+  His hands stay up for 0.7 s, and a punch lasts for about half a second.
+- With a ball in his hands he can run, but can't start a climb, a punch or a dive. He throws it back
+  by himself, and that throw is harmless. After a dive he lies still for 0.6 s.
+- A punch goes to the side of him that the ball is on, or in a dive the way he's going. The further
+  he stretches, the faster the ball keeps coming toward the wall.
+- A day has three periods, each faster than the last, and always runs to its end. Of its 60 kicks,
+  33 are bound for a pane, whole or not. No kick is aimed at the tracery, or leaves the screen on
+  its way in.
+- The final view offers the same day again, or the next. Nothing is saved.
+- Play pauses if the terminal becomes too small. Q quits at once, with no final view.

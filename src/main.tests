@@ -19,6 +19,20 @@ test "q quits, and the terminal is put back" {
   expect Stdout.out.contains("Panes")
 }
 
+test "the picture is in pixels only if the terminal has the colors for it" {
+  run_as_written()
+  (name, value, has_pixels) = each(("COLORTERM", "truecolor", true), ("NO_COLOR", "1", false))
+  Env.vars = Map.of_pairs([("TERM", "xterm-256color"), (name, value)])
+  Stdin.after(200ms, "q")
+  expect main() == 0 and Stdout.out.contains("▀") == has_pixels
+}
+
+test "a day's number has to be in range" {
+  run_as_written()
+  Env.arguments = ["--seed", each("-1", "4294967296", "monday")]
+  expect main() == 2 and Terminal.mode is :normal
+}
+
 test "Ctrl-C isn't a success" {
   run_as_written()
   Stdin.after(200ms, "\x03")

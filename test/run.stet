@@ -1,9 +1,6 @@
 // Types into the built program, PROGRAM, on a terminal of its own, and checks what it draws.
-//
-// Keep this to starting, a key or two and quitting. Test whole screens with a ui.Session.
 import exec
 import net
-import settings
 import tasks
 import extra/tui
 
@@ -16,7 +13,7 @@ fn wait_for(terminal: net.Conn, edit screen: tui.Pane, text: Str) {
 }
 
 fn main() {
-  program = settings.program("PROGRAM") else panic("PROGRAM isn't set")
+  program = Env.get("PROGRAM") else panic("PROGRAM isn't set")
   options = exec.Start {
     input: :terminal,
     output: :terminal,
@@ -25,13 +22,16 @@ fn main() {
     input_permit: exec.any_input(),
   }
 
-  // To pass arguments, write "{program} ARG" in place of `program`.
-  :started(child) = exec.start(program, options) else panic("it didn't start")
+  :started(child) = exec.start("{program} --seed 2", options) else panic("it didn't start")
   terminal = Exec.stream(child, :input) else panic("it has no terminal")
   var screen = tui.Pane.new(80, 24, 0)
   wait_for(terminal, edit screen, "KEEPER OF THE ROSE WINDOW")
   terminal.add("\r".bytes)
   wait_for(terminal, edit screen, "Panes 19/19")
+
+  // The first kick of day 2 is bound for glass, and nobody stops it.
+  wait_for(terminal, edit screen, "Marta breaks a pane!")
+  wait_for(terminal, edit screen, "Panes 18/19")
   terminal.add("p".bytes)
   wait_for(terminal, edit screen, "Paused")
   terminal.add("q".bytes)
