@@ -96,7 +96,8 @@ fn draw_children(edit canvas: Picture, day: Game) {
   for child in Child.all {
     sprite = sprites.child_sprite(gait_of(child, day))
     facing: keeper.Side = if child.home_x > 0.0 { :left } else { :right }
-    sprites.draw(edit canvas, sprite, outfit_of(child), project(child.place(day.tick)), facing)
+    feet = project(child.place(day.tick))
+    sprites.draw(edit canvas, sprite, outfit_of(child), feet, facing, :whole_pixels)
   }
 }
 

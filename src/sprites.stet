@@ -6,6 +6,9 @@ import ./window { Point }
 // The width of one letter, in meters.
 const dot = 0.268
 
+// The keeper has to match his reach, so he's drawn to scale. Others look better in whole pixels.
+pub type Sizing = to_scale | whole_pixels
+
 // The paints of a person's hat or hair, face, shirt and legs.
 pub data Outfit { hair: u32, face: u32, shirt: u32, legs: u32 }
 
@@ -42,10 +45,19 @@ pub table child_sprite(gait: Gait) -> Str {
 }
 
 // Stands the sprite on the point `feet`, with a dark edge to set it off from what's behind.
-pub fn draw(edit canvas: Picture, sprite: Str, outfit: Outfit, feet: Point, facing: Side) {
+pub fn draw(
+  edit canvas: Picture,
+  sprite: Str,
+  outfit: Outfit,
+  feet: Point,
+  facing: Side,
+  sizing: Sizing = :to_scale,
+) {
   rows = sprite.words().list()
   letters = rows[0].size
-  (width, height) = (canvas.pixels_in(F64(letters) * dot), canvas.pixels_in(F64(rows.size) * dot))
+  unit = if sizing is :to_scale { dot } else { F64(canvas.pixels_in(dot)) / canvas.scale }
+  width = canvas.pixels_in(F64(letters) * unit)
+  height = canvas.pixels_in(F64(rows.size) * unit)
   (middle, bottom) = canvas.pixel_at(feet)
 
   var dabs = List<(Int, Int, Paint)>()
