@@ -109,6 +109,10 @@ pub fn Keeper.obey(edit self, command: Command) {
 fn approach(from: Int, goal: Int, speed: Size) -> Int { from + (goal - from).clamp(-speed, speed) }
 
 pub fn Keeper.advance(edit self) {
+  // A hold is neither cut short nor drawn out, and only a catch begins one.
+  claim (@pose is :holding) == (old @pose is :holding and old @ticks_left > 1)
+  claim if @pose is :holding { @ticks_left == old @ticks_left - 1 }
+
   @x = approach(@x, @goal_x, if @pose is :diving { dive_speed } else { run_speed })
   @y = approach(@y, plank_height(@plank), climb_speed)
   if @ticks_left > 1 { @ticks_left -= 1 } else { @begin(pose_after(@pose)) }
@@ -116,7 +120,8 @@ pub fn Keeper.advance(edit self) {
 
 // A punch sends the ball sideways with its spin still on it. A square one all but stops it coming
 // in, while one at a stretch leaves it time to reach the wall after a buttress has turned it back.
-fn Keeper.punched(self, ball: Ball, reach_x: F64) -> Ball {
+fn Keeper.punched(self, ball: Ball) -> Ball {
+  reach_x = @pose.reach_x else panic("a punch or a dive has a reach")
   offset = ball.position.x - meters(@x)
   sign = if @pose is :diving or offset == 0.0 { F64(@facing.sign) } else { offset.sign() }
   stretch = offset.abs() / reach_x
@@ -124,27 +129,46 @@ fn Keeper.punched(self, ball: Ball, reach_x: F64) -> Ball {
   Ball { ..ball, velocity, has_bounced: true }
 }
 
-// Catches or punches the ball, if he's trying to and it's coming in within his reach.
-pub fn Keeper.meet(edit self, ball: Ball) -> Touch? {
-  claim if old @pose is :holding { result is none }
-  claim if result is none { self == old self } else { ball.is_live() }
-  claim if result is some(:hold) { @pose is :holding }
-  claim if result is some(:punch(punched)) { punched.is_live() }
+// Whether he's trying to stop a ball, and this one is coming in within his reach.
+pub fn Keeper.can_stop(self, ball: Ball) -> Bool {
+  claim if result {
+    @pose is :catching | :punching | :diving and ball.is_incoming()
+  }
 
-  reach_x = try @pose.reach_x
+  reach_x = @pose.reach_x else return false
   offset = ball.position - @feet()
-  is_in_reach = ball.position.z <= reach_z
+  ball.is_incoming()
+    and ball.position.z <= reach_z
     and offset.x.abs() <= reach_x
     and -reach_below <= offset.y <= reach_above
-  if not (ball.is_incoming() and is_in_reach) { return none }
+}
 
+// Catches or punches the ball, if he can.
+pub fn Keeper.meet(edit self, ball: Ball) -> Touch? {
+  claim if old @pose is :holding { result is none }
+  claim (result is not none) == (old self).can_stop(ball)
+  claim if result is none { self == old self } else { ball.is_live() }
+
+  // Raised hands catch, and are then full for the whole of a hold. A fist never catches.
+  claim (result is some(:hold)) == (result is not none and old @pose is :catching)
+  claim if result is some(:hold) { @pose is :holding and @ticks_left == Pose.holding.ticks }
+  claim if result is some(:punch(punched)) { is_punch_of(punched, ball) and @pose is not :holding }
+
+  if not @can_stop(ball) { return none }
   if @pose is :catching {
     @begin(:holding)
     return :hold
   }
 
-  punched = @punched(ball, reach_x)
+  punched = @punched(ball)
   @begin(pose_after(@pose))
   @goal_x = @x
   :punch(punched)
+}
+
+// A punched ball is still live, in the same place and with the same spin.
+pub spec fn is_punch_of(punched: Ball, ball: Ball) -> Bool {
+  punched.is_live()
+    and identical(punched.position, ball.position)
+    and identical(punched.spin, ball.spin)
 }

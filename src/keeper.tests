@@ -61,6 +61,24 @@ test "he reaches only his own story, and further with a fist" {
   expect meeting([:punch], incoming(-1.4)) is none
 }
 
+test "his reach goes with him, and ends where it should on every side" {
+  (command, reach) = each((Command.raise_hands, 0.85), (:punch, 1.3), (:dive, 1.3))
+  (climb, feet) = each((Command.climb_down, 2.0), (:climb_up, 7.2))
+  var keeper = after([:run(:left), climb], 30)
+  keeper.obey(command)
+  for (margin, is_stopped) in [(-0.01, true), (0.01, false)] {
+    edges = [
+      incoming(-0.96 - reach - margin, feet),
+      incoming(-0.96 + reach + margin, feet),
+      incoming(-0.96, feet - 0.3 - margin),
+      incoming(-0.96, feet + 2.9 + margin),
+      incoming(-0.96, feet, 1.8 + margin),
+    ]
+
+    expect edges.all(ball => keeper.can_stop(ball) == is_stopped)
+  }
+}
+
 test "he lets a rebound go by" {
   expect meeting([:raise_hands], Ball { ..incoming(0.0), velocity: vec3(0.0, 0.0, 5.0) }) is none
 }
@@ -79,11 +97,54 @@ test "a catch occupies both hands for a second and a half" {
   expect keeper.meet(incoming(0.0)) == :hold
 }
 
+test "he can run with a ball in his hands, but it doesn't free them" {
+  var keeper = after([:raise_hands])
+  _ = keeper.meet(incoming(0.0))
+  keeper.obey(:run(:left))
+  keeper.wait(44)
+  expect keeper.x == -96 and keeper.pose is :holding
+}
+
+fn punch_of(commands: [Command], ball: Ball) -> Ball {
+  some(:punch(punched)) = meeting(commands, ball) else panic("he didn't punch it")
+  punched
+}
+
+test "a punch or a dive leaves the ball where it was, with its spin still on it" {
+  ball = Ball { ..incoming(each(-1.0, 0.0, 0.4)), spin: vec3(-0.3, 0.2, 0.1) }
+  punched = punch_of([each(Command.punch, :dive)], ball)
+  expect punched.spin == ball.spin and punched.position == ball.position and punched.is_incoming()
+}
+
+test "a punch goes to the side that the ball is on, or in a dive the way he's going" {
+  facing = each(Side.all)
+  expect punch_of([:run(facing), :punch], incoming(-0.5)).velocity.x < 0.0
+  expect punch_of([:run(facing), :punch], incoming(0.5)).velocity.x > 0.0
+  expect punch_of([:run(facing), :punch], incoming(0.0)).velocity.x.sign() == F64(facing.sign)
+  for x in [-0.5, 0.5] {
+    expect punch_of([:run(facing), :dive], incoming(x)).velocity.x.sign() == F64(facing.sign)
+  }
+}
+
+test "the further he stretches, the faster a punched ball keeps coming" {
+  side = each(-1.0, 1.0)
+  speeds = [0.1, 0.6, 1.2].map(x => -punch_of([:punch], incoming(side * x)).velocity.z)
+  expect 0.0 < speeds[0] < speeds[1] < speeds[2]
+}
+
+test "one punch or dive stops one ball" {
+  var keeper = after([each(Command.punch, :dive)])
+  expect keeper.meet(incoming(0.0)) is some(:punch(_))
+  expect keeper.meet(incoming(0.0)) is none
+}
+
 // What the ball meets after he punches it from the middle of the window.
 fn contacts_after_punch(x: F64) -> List<flight.Contact> {
   still = Ball { ..incoming(x), spin: vec3(0.0, 0.0, 0.0) }
-  some(:punch(ball)) = meeting([:punch], still) else panic("he missed")
-  ball.path().map(later => later.contact).filter(contact => contact is not :air)
+  punch_of([:punch], still)
+    .path()
+    .map(later => later.contact)
+    .filter(contact => contact is not :air)
 }
 
 test "a square punch rattles between the buttresses, and a stretched one comes back at the glass" {
