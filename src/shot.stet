@@ -89,6 +89,7 @@ pub fn Shot.advance(edit self, edit rose: Window) {
   }
 
   claim if old @broken is not none { @broken == old @broken }
+  claim @keeps_verdict_of(old self)
 
   // No other pane changes.
   claim every pane in 0..window.pane_count {
@@ -97,6 +98,7 @@ pub fn Shot.advance(edit self, edit rose: Window) {
   }
 
   claim if old @broken is none and @broken is some(pane) { (old rose).is_whole(pane) }
+  claim rose.whole_count() == (old rose).whole_count() - if @broken == old @broken { 0 } else { 1 }
 
   threat = @as_kicked.advance()
   if threat is some(pane) and rose.is_whole(pane) { @threatened = pane }
@@ -121,4 +123,9 @@ pub spec fn breaks(ball: Ball, rose: Window) -> Pane? {
 // Whether the real ball has had one tick of free flight, or else is still caught.
 pub spec fn Shot.has_flown_on_from(self, before: Shot) -> Bool {
   if before.ball() is some(ball) { identical(@ball(), some(ball.next())) } else { @ball() is none }
+}
+
+// A verdict is final, so a save is never taken back or given a second time.
+pub spec fn Shot.keeps_verdict_of(self, before: Shot) -> Bool {
+  before.verdict() is none or @verdict() == before.verdict()
 }

@@ -71,6 +71,7 @@ pub fn Window.whole_count(self) -> Int { @whole.count(is_whole => is_whole) }
 // Returns whether the pane broke. A ball goes straight through one that's already broken.
 pub fn Window.strike(edit self, pane: Pane) -> Bool {
   claim result == (old self).is_whole(pane)
+  claim @whole_count() == (old self).whole_count() - if result { 1 } else { 0 }
   claim every other in 0..pane_count {
     @is_whole(other) == ((old self).is_whole(other) and other != pane)
   }

@@ -59,6 +59,34 @@ test "a catch is no save if another ball breaks the pane before this one would h
   expect yard.settle() == [:needless, :broke_glass]
 }
 
+test "two balls that are stopped on their way to one pane are two saves" {
+  var yard = Yard.new()
+  for index in 0..2 {
+    yard.kick(at_eye)
+    yard.touch(index, :hold)
+  }
+
+  expect yard.settle() == [:saved, :saved] and yard.count(:saved) == 2
+}
+
+test "stopping a ball that's bound for a broken pane is no save" {
+  var yard = Yard.new()
+  yard.kick(at_eye)
+  _ = yard.settle()
+  yard.kick(at_eye)
+  yard.touch(1, each(Touch.hold, :punch(away)))
+  expect yard.settle() == [:broke_glass, :needless] and yard.count(:saved) == 0
+}
+
+test "a punch is credited only once the ball is out of play" {
+  var yard = Yard.new()
+  yard.kick(at_eye)
+  yard.touch(0, :punch(away))
+  for _ in 0..20 { yard.advance() }
+  expect yard.shots[0].threatened == 0 and yard.shots[0].is_in_play() and yard.count(:saved) == 0
+  expect yard.settle() == [:saved]
+}
+
 type Aim = eye | top_light | stone
 type Answer = leave | hold | clear | deflect(Aim)
 data Play { aim: Aim, answer: Answer, pause: Int where 0 <= it <= 12 }
