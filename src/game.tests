@@ -1,3 +1,4 @@
+import vectors { vec3 }
 import ./players { Player }
 
 fn Game.panes(self) -> Int { @yard.rose.whole_count() }
@@ -23,6 +24,81 @@ test "some punched balls come back off a buttress and break glass" {
       and each.broken is not none
       and flight.launch.path().any(ball => ball.contact is :buttress)
   })
+}
+
+// The rest are staged, so that they don't depend on the children or on how well anyone plays.
+
+// A ball that's `z` from the wall, and heads straight for the glass in the keeper's story.
+fn kick_at(tick: Int, x: F64, z: F64) -> Kick {
+  ball = Ball {
+    position: vec3(x, 5.9, z),
+    velocity: vec3(0.0, 0.7, -6.0),
+    spin: vec3(0.0, 0.0, 0.0),
+  }
+
+  Kick { tick, period: :morning, child: :marta, ball }
+}
+
+// Plays out the day, with a command before each tick.
+fn Game.finish(edit self, command: Command?) -> List<shot.Verdict> {
+  while not @is_over() {
+    if command is some(pressed) { @obey(pressed) }
+    @advance()
+  }
+
+  @yard.shots.filter_map(each => each.verdict())
+}
+
+test "of two balls that come within reach together, he stops only the first" {
+  var day = Game.new([kick_at(1, 0.3, 2.7), kick_at(2, -0.3, 2.5)])
+  day.obey(each(Command.raise_hands, :punch))
+  while day.yard.shots.all(each => each.handling is :untouched) { day.advance() }
+  expect day.yard.shots[1].ball() is some(second) and second.position.z < keeper.reach_z
+  _ = day.finish(none)
+  expect day.yard.shots[0].handling is not :untouched
+  expect day.yard.shots[1].handling is :untouched and day.yard.shots[1].broken == 0
+}
+
+test "after a catch he can't stop another ball for a second and a half, whatever is pressed" {
+  // A ball is in reach from 1 to 9 ticks after its kick, and the first is caught in tick 2.
+  (tick, is_stopped) = each((2, false), (20, false), (37, false), (38, true))
+  command = each(Command.raise_hands, :punch)
+  var day = Game.new([kick_at(1, 0.0, 1.9), kick_at(tick, 0.0, 1.9)])
+  day.obey(:raise_hands)
+  for _ in 0..2 { day.advance() }
+  expect day.finish(command).size == 2 and day.yard.shots[0].handling is :caught
+  expect (day.yard.shots[1].handling is not :untouched) == is_stopped
+
+  // The first moment that he's free is too late for a punch to turn the ball from the glass.
+  expect day.panes() == if is_stopped and command is :raise_hands { 19 } else { 18 }
+}
+
+// He has just punched a ball at a stretch, so that it will come back off a buttress at the glass.
+fn after_stretched_punch() -> Game {
+  var day = Game.new([kick_at(1, 0.6, 1.9)])
+  day.obey(:punch)
+  for _ in 0..2 { day.advance() }
+  expect day.yard.shots[0].handling is :punched(_)
+  day
+}
+
+test "a punched ball that's left to come back breaks glass" {
+  var day = after_stretched_punch()
+  expect day.finish(none) == [:broke_glass] and day.panes() == 18
+}
+
+test "a punched ball that comes back can be caught, for one save" {
+  var day = after_stretched_punch()
+  expect day.finish(:raise_hands) == [:saved] and day.panes() == 19
+  expect day.yard.shots[0].handling is :caught
+}
+
+test "a punched ball that comes back can be punched again" {
+  var day = after_stretched_punch()
+  :punched(first) = day.yard.shots[0].handling else panic("he missed")
+  _ = day.finish(:punch)
+  expect day.yard.shots[0].handling is :punched(second)
+    and second.launch.position.z < first.launch.position.z
 }
 
 type Commands = List<Command> where 1 <= it.size <= 40

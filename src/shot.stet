@@ -122,6 +122,7 @@ pub spec fn breaks(ball: Ball, rose: Window) -> Pane? {
 
 // Whether the real ball has had one tick of free flight, or else is still caught.
 pub spec fn Shot.has_flown_on_from(self, before: Shot) -> Bool {
+  if (@handling is :untouched) != (before.handling is :untouched) { return false }
   if before.ball() is some(ball) { identical(@ball(), some(ball.next())) } else { @ball() is none }
 }
 

@@ -65,7 +65,7 @@ pub fn Yard.count(self, verdict: Verdict) -> Int {
 
 pub fn Yard.is_settled(self) -> Bool { @shots.all(each => each.verdict() is not none) }
 
-spec fn Yard.is_broken_before(self, index: Int, pane: Pane) -> Bool {
+pub spec fn Yard.is_broken_before(self, index: Int, pane: Pane) -> Bool {
   any earlier in 0..min(index, @shots.size) { @shots[earlier].broken == pane }
 }
 
