@@ -12,8 +12,16 @@ pub type App {
   pub readonly day: Game,
   pub readonly recent: List<News> = [],
 }
+  // The final view is never shown early, and nothing throws a day away before it.
+  claim if @stage is :final { @day.is_over() }
+  claim every method {
+    if old @stage is not :final { @seed == old @seed and @day.carries_on_from(old @day) }
+  }
 
 pub fn App.new(seed: u32, stage: Stage = :opening) -> App {
+  proved require stage is not :final
+  claim result.seed == seed and result.stage == stage and result.day.yard.shots.is_empty()
+
   App { seed, stage, day: Game.new(children.plan_day(seed)) }
 }
 
@@ -37,6 +45,11 @@ pub fn App.obey(edit self, command: Command) {
 
 pub fn App.advance(edit self) {
   claim if old @stage is not :playing { identical(self, old self) }
+
+  // Time goes on a tick at a time, and the final view comes as soon as the day is over.
+  claim if old @stage is :playing {
+    @day.tick == (old @day).tick + 1 and @stage == if @day.is_over() { :final } else { :playing }
+  }
 
   if @stage is not :playing { return }
   before = @day

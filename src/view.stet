@@ -27,6 +27,16 @@ table command_for(key: Key) -> Command? {
 }
 
 fn press(edit app: App, key: Key) {
+  // Until the day is over, no key changes its kicks, balls or panes, or ends it.
+  claim if old app.stage is not :final {
+    identical(app.day.kicks, (old app).day.kicks)
+      and identical(app.day.yard, (old app).day.yard)
+      and app.stage is not :final
+  }
+
+  // Only R and Enter leave the final view.
+  claim if old app.stage is :final and key is not :char('r') | :enter { identical(app, old app) }
+
   if command_for(key) is some(command) { app.obey(command) }
   match key {
     :char('q') => ui.quit()
@@ -101,6 +111,9 @@ fn draw(edit frame: Frame, app: App, look: Look) {
 
 // This runs again after every key or timer, so it changes the state only inside a handler.
 pub fn show(edit app: App, look: Look) {
+  // A new day comes only by way of a key, or else the claims on `press` could be bypassed.
+  claim never uses App.new except [press]
+
   ui.intercept_keys(event => {
     :key(key, :plain | :shift) = event else return false
     press(edit app, if key is :char(letter) { :char(letter.lower_ascii()) } else { key })

@@ -72,6 +72,18 @@ test "the final view outlasts stray keys, and leads to the same day or the next"
   expect player.app.day.kicks == children.plan_day(seed)
 }
 
+test "no key throws the day away, during play or a pause" {
+  var start = App.new(1, :playing)
+  while start.day.yard.rose.whole_count() == 19 { start.advance() }
+  if each(false, true) { start.pause() }
+  for key in "abcdefghijklmnopqrstuvwxyzR0 \r\t\x7f".chars {
+    var player = Player { app: start, session: ui.Session.new((72, 22)) }
+    expect player.play("{key}").contains("Panes 18/19") or key == 'q'
+    expect player.app.seed == 1 and player.app.day.tick == start.day.tick
+    expect player.app.day.yard == start.day.yard and player.session.has_quit() == (key == 'q')
+  }
+}
+
 test "a pause stops the balls and the keeper" {
   var player = Player.new()
   expect player.play("pa", 3).contains("Paused") and player.app.day.tick == 0
