@@ -1,4 +1,5 @@
 import ./players { Player }
+import ./screens
 
 test "all of the text fits beside the window" {
   remarks = List.filled_by(pane_count + 1, panes => "\"{deans_remark(panes)}\"")
@@ -29,4 +30,33 @@ test "the final view has the panes that no ball broke, and the day's score" {
 
   expect screen.contains("{shown.size} of 19 panes survived")
   expect screen.contains("Saves               {yard.count(:saved)}")
+}
+
+const every_pane = List.filled_by(pane_count, pane => window.Pane(pane))
+
+fn expect_final_view(broken: [window.Pane], size: (Int, Int), look: Look) {
+  var frame = Frame.new(size)
+  draw_final(edit frame, screens.day_with_broken(broken).yard, 1, look)
+  survivors = screens.all_but(broken)
+  expect screens.panes_on_card(frame, look) == survivors
+  expect frame.text().contains(" {survivors.size} of 19 panes survived")
+}
+
+test "the final view shows exactly the panes that survived, in both looks" (
+  broken: List<window.Pane>,
+) {
+  for look in Look.all { expect_final_view(broken, (72, 22), look) }
+}
+
+test "the final view shows any one pane as the only loss, or the only survivor" {
+  (pane, look) = (window.Pane(each(0..pane_count)), each(Look.all))
+  expect_final_view([pane], (80, 24), look)
+  expect_final_view(every_pane.filter(other => other != pane), (80, 24), look)
+}
+
+test "the final view shows all, some or none of the panes, on any size of screen" {
+  (size, look) = (each(screens.sizes), each(Look.all))
+  for broken in [[], every_pane.filter(pane => pane % 3 == 0), every_pane] {
+    expect_final_view(broken, size, look)
+  }
 }

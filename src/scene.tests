@@ -1,3 +1,6 @@
+import ./screens
+import ./window
+
 // A day on which one ball has been flying for this long.
 fn day_with(ball: Ball, ticks: Int) -> Game {
   var day = Game.new([children.Kick { tick: 1, period: :lunch, child: :marta, ball }])
@@ -43,4 +46,17 @@ test "a mark shows which way the spin will bend a ball" {
   expect places_of('«', curling)[0].0 < places_of('O', curling)[0].0
   dipping = day_with(kicked(vec3(-0.3, 0.0, 0.0)), 10)
   expect places_of('v', dipping)[0].1 > places_of('O', dipping)[0].1
+}
+
+test "play shows exactly the panes that are whole, in both looks" (broken: List<window.Pane>) {
+  day = screens.day_with_broken(broken)
+  for look in Look.all {
+    expect screens.panes_in_scene(draw(72, 20, day, [], look), look) == screens.all_but(broken)
+  }
+}
+
+test "play shows any one pane as broken" {
+  (pane, look) = (window.Pane(each(0..window.pane_count)), each(Look.all))
+  frame = draw(80, 22, screens.day_with_broken([pane]), [], look)
+  expect screens.panes_in_scene(frame, look) == screens.all_but([pane])
 }
