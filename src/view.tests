@@ -1,9 +1,13 @@
 // A Session runs the view with no terminal.
+import vectors { vec3 }
+import ./players
+import ./screens
+import ./shot
 
 const left = "\x1b[D"
 const up = "\x1b[A"
 
-type Player { app: App, session: ui.Session }
+type Player { app: App, session: ui.Session, look: Look = :glyphs }
 
 fn Player.new(columns: Int = 80, rows: Int = 24) -> Player {
   Player { app: App.new(1, :playing), session: ui.Session.new((columns, rows)) }
@@ -22,7 +26,7 @@ fn Player.play(edit self, keys: Str, ticks: Int = 0) -> Text {
 }
 
 fn Player.render(edit self) -> Frame {
-  @session.render((edit provider) => with ui.View = edit provider { show(edit @app, :glyphs) })
+  @session.render((edit provider) => with ui.View = edit provider { show(edit @app, @look) })
 }
 
 test "the screen has the score and the keys" {
@@ -98,4 +102,79 @@ test "play waits while the terminal is too small" {
   expect player.app.day.tick == 0 and (columns < 2 or screen.contains("72 by 22"))
   player.session.resize((72, 22))
   expect player.play("").contains("Paused")
+}
+
+// A real day, a moment before its end, when nothing is in front of the window. On the way the
+// keeper has made saves and needless touches, left balls alone and lost panes.
+fn day_near_its_end() -> App {
+  var app = App.new(1, :playing)
+  while app.day.next_kick() is not none or not app.day.yard.is_settled() {
+    if players.Player.follower.command(app.day) is some(command) { app.obey(command) }
+    app.advance()
+  }
+
+  for _ in 0..60 {
+    for command in screens.out_of_the_way { app.obey(command) }
+    app.advance()
+  }
+
+  // If a change of difficulty breaks this, choose another day. Otherwise a mix-up could pass.
+  totals = shot.Verdict.all.map(verdict => app.day.yard.count(verdict))
+  expect app.stage is :playing and not totals.has(0) and Set.of(totals).size == totals.size
+  app
+}
+
+test "from play to the final view, the screen has the day's own panes and saves" {
+  app = day_near_its_end()
+  survivors = screens.all_but(app.day.yard.shots.filter_map(each => each.broken))
+  saves = app.day.yard.shots.count(each => each.verdict() == :saved)
+  for look in Look.all {
+    for size in screens.sizes {
+      var player = Player { app, session: ui.Session.new(size), look }
+      for keys in ["", "p"] {
+        screen = player.play(keys)
+        expect screen.lines()[0].trim_end().ends_with(" Panes {survivors.size}/19  Saves {saves}")
+
+        // On a small screen, the notice of a pause can hide the middle of a pane.
+        if keys == "p" and size.0 < 160 { continue }
+        expect screens.panes_in_scene(player.render(), look, bar_rows: 1) == survivors
+      }
+
+      player.app.carry_on()
+      while player.app.stage is :playing { player.app.advance() }
+      expect screens.panes_on_card(player.render(), look) == survivors
+      screen = player.play("")
+      expect screen.contains(" {survivors.size} of 19 panes survived")
+      expect number_after("Saves", screen) == saves
+      expect number_after("Well left", screen) == app.day.yard.count(:left)
+      expect number_after("Needless touches", screen) == app.day.yard.count(:needless)
+    }
+  }
+}
+
+fn number_after(label: Str, screen: Str) -> Int? {
+  (_, rest) = screen.cut_text(label)
+  (try (try rest).words().first()).to_int()
+}
+
+// The keeper catches a ball that's bound for the eye if `x` is 0, and for the tracery if it's 0.8.
+fn top_bar_after_catch(x: F64) -> Text {
+  ball = flight.Ball {
+    position: vec3(x, 5.9, 1.9),
+    velocity: vec3(0.0, 0.7, -6.0),
+    spin: vec3(0.0, 0.0, 0.0),
+  }
+
+  var day = Game.new([children.Kick { tick: 1, period: :lunch, child: :marta, ball }])
+  day.obey(:raise_hands)
+  while not day.is_over() { day.advance() }
+  expect day.yard.shots[0].handling is :caught
+  var frame = Frame.new((min_columns, 1))
+  draw_top_bar(edit frame, day, [])
+  frame.text().trim_end()
+}
+
+test "the top bar counts a save, and not a needless touch" {
+  expect top_bar_after_catch(0.0).ends_with("Panes 19/19  Saves 1")
+  expect top_bar_after_catch(0.8).ends_with("Panes 19/19  Saves 0")
 }
