@@ -28,6 +28,8 @@ pub fn grain(point: Point) -> F64 {
 
 // A broken pane is a dark hole, with a few shards left around its edge.
 fn glass_paint(glass: Glass, point: Point, rose: Window, light: F64, gloom: Color) -> Paint {
+  claim result.glyph == if rose.is_whole(glass.pane) { '+' } else { ' ' }
+
   (ground, medallion) = colors_of(glass.pane)
   piece = grain(vec2(point.x + point.y, point.x - point.y) * 2.6)
   if rose.is_whole(glass.pane) {

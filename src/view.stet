@@ -10,6 +10,7 @@ import ./keeper { Command }
 import ./news { Event, News }
 import ./picture { Look }
 import ./scene
+import ./stained_glass
 import ./window
 
 const min_columns = 72
@@ -98,6 +99,11 @@ fn draw_play(edit frame: Frame, app: App, look: Look) {
 }
 
 fn draw(edit frame: Frame, app: App, look: Look) {
+  // Once play has begun, any glass that's painted is painted from the day's own window.
+  claim before stained_glass.glass_paint(_, _, rose, _, _) {
+    app.stage is :opening or rose == app.day.yard.rose
+  }
+
   match app.stage {
     :opening => cards.draw_opening(edit frame, look)
     :playing => draw_play(edit frame, app, look)
