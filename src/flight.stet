@@ -26,7 +26,11 @@ pub data Ball {
   has_bounced: Bool = false,
 }
 
-pub fn Ball.is_live(self) -> Bool { @contact is not :pane(_) | :out_of_play }
+pub fn Ball.is_live(self) -> Bool {
+  claim result == (@contact is :air | :ground | :buttress | :wall)
+
+  @contact is not :pane(_) | :out_of_play
+}
 
 pub fn Ball.is_incoming(self) -> Bool { @is_live() and @velocity.z < 0.0 }
 
@@ -82,6 +86,16 @@ fn Ball.on_ground(self) -> Ball {
 
 // Returns the ball a tick later.
 pub fn Ball.next(self) -> Ball {
+  claim if not @is_live() { identical(result, self) }
+  claim if @is_live() and result.contact is :air { identical(result, @drifted()) }
+
+  // A ball reaches a pane only on the wall, where that pane is, and it never bounces off glass.
+  claim if @is_live() and result.contact is :pane(pane) {
+    result.position.z == 0.0 and window.glass_at(result.position.xy())?.pane == pane
+  }
+
+  claim if result.contact is :wall { window.glass_at(result.position.xy()) is none }
+
   if not @is_live() { return self }
   var ball = @drifted()
   if cathedral.is_in_buttress(ball.position) { ball = ball.off_buttress(@position) }
