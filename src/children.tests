@@ -16,6 +16,26 @@ test "a day has sixty kicks, of which many are bound for stone" (seed: Int) {
   }
 }
 
+test "a kick that isn't bound for a pane stays clear of the tracery too" (seed: Int) {
+  for kick in plan_day(seed).filter(kick => not is_threat(kick)) {
+    for ball in kick.ball.path().filter(ball => ball.contact is :wall) {
+      expect (ball.position.xy() - window.center).length() >= 3.9
+    }
+  }
+}
+
+test "each period's kicks come closer together than the last's, and fly faster" {
+  kicks = plan_day(each(1..=3))
+  var last_gap = 1000.0, last_speed = 0.0
+  for period in Period.all {
+    own = kicks.filter(kick => kick.period == period)
+    gap = F64(own[own.size - 1].tick - own[0].tick) / F64(own.size - 1)
+    speed = own.sum(kick => -kick.ball.velocity.z) / F64(own.size)
+    expect gap < last_gap and speed > last_speed
+    (last_gap, last_speed) = (gap, speed)
+  }
+}
+
 test "every child threatens the glass, and Pip does it off a buttress" {
   threats = plan_day(1).filter(is_threat)
   expect Child.all.all(child => threats.any(kick => kick.child == child))

@@ -34,6 +34,12 @@ pub fn Game.period(self) -> Period {
 }
 
 pub fn Game.is_over(self) -> Bool {
+  // No kick is left out of the final view, and no ball can still break a pane or earn a save.
+  claim if result {
+    @yard.shots.size == @kicks.size
+      and every each in @yard.shots { not each.is_in_play() and not each.as_kicked.ball.is_live() }
+  }
+
   @next_kick() is none
     and @yard.is_settled()
     and @kicks.all(kick => @tick >= kick.tick + closing_ticks)

@@ -37,6 +37,32 @@ test "a ball shrinks and closes on its shadow as it nears the wall" {
   expect gap_to_shadow(far) > gap_to_shadow(near) + 5
 }
 
+// The keeper has touched a ball as it came within reach, and this many ticks have gone by.
+fn day_after(command: keeper.Command, ticks: Int) -> Game {
+  ball = Ball { ..straight, position: vec3(0.3, 5.9, 1.9), velocity: vec3(0.0, 0.7, -6.0) }
+  var day = day_with(ball, 0)
+  day.obey(command)
+  for _ in 0..=ticks { day.advance() }
+  day
+}
+
+test "a punched ball and its shadow are drawn where it really is" {
+  day = day_after(:punch, 8)
+  real = day.yard.shots[0].ball() else panic("it was caught")
+  expect real.position.x > 3.0 and day.yard.shots[0].as_kicked.ball.is_live()
+  for glyph in ['O', '%'] {
+    expect places_of(glyph, day) == places_of(glyph, day_with(real, 0))
+    expect not places_of(glyph, day).is_empty()
+  }
+}
+
+test "a caught ball is drawn only in the keeper's hands" {
+  day = day_after(:raise_hands, 4)
+  expect day.yard.shots[0].as_kicked.ball.is_live() and places_of('%', day) == []
+  expect places_of('O', day) == places_of('O', day_after(:raise_hands, 20))
+  expect not places_of('O', day).is_empty()
+}
+
 test "a mark shows which way the spin will bend a ball" {
   expect spin_mark(straight) is none
   expect spin_mark(kicked(vec3(0.0, 0.1, 0.0))) == '<'
