@@ -43,6 +43,17 @@ test "a dive goes the way he faces, and leaves him lying for a moment" {
   expect keeper.x == -320 and keeper.pose is :ready
 }
 
+test "after a dive he can do nothing for 0.6 s, and after a punch he can only run for 0.2 s" {
+  (command, from, to) = each((Command.dive, 10, 28), (:punch, 14, 20))
+  for ticks in from..=to {
+    var keeper = after([command], ticks)
+    keeper.obey(:raise_hands)
+    keeper.obey(:run(:left))
+    expect (keeper.pose is :catching) == (ticks == to)
+    expect (keeper.facing is :left) == (ticks == to or command is :punch)
+  }
+}
+
 test "he touches a ball only when he tries to, and in time" {
   expect meeting([], incoming(0.0)) is none
   expect meeting([:raise_hands], incoming(0.0), 20) == :hold
@@ -130,6 +141,12 @@ test "the further he stretches, the faster a punched ball keeps coming" {
   side = each(-1.0, 1.0)
   speeds = [0.1, 0.6, 1.2].map(x => -punch_of([:punch], incoming(side * x)).velocity.z)
   expect 0.0 < speeds[0] < speeds[1] < speeds[2]
+}
+
+test "a punched ball is out of play as soon as it lands" {
+  punched = punch_of([:punch], incoming(0.0))
+  landing = Ball { ..punched, position: vec3(0.0, 0.01, 1.7), velocity: vec3(0.0, -2.0, -1.0) }
+  expect landing.next().contact is :out_of_play
 }
 
 test "one punch or dive stops one ball" {

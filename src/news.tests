@@ -31,3 +31,9 @@ test "the news reports each save, each broken pane and each catch once" {
   expect events.count(event => event is :caught) == catches
   expect events.count(event => event is :thrown_back) == catches
 }
+
+test "only a save is announced as one" {
+  expect Event.saved(:pip).comment() == "Saved! Bad luck, Pip."
+  event = each(Event.caught, :punched, :shattered(0, :pip), :own_goal(0), :needless, :left)
+  expect event.comment() is some(comment) and not comment.contains("Saved")
+}

@@ -37,6 +37,15 @@ test "a ball shrinks and closes on its shadow as it nears the wall" {
   expect gap_to_shadow(far) > gap_to_shadow(near) + 5
 }
 
+test "a shadow is centered on the ball's true place against the wall" {
+  day = day_with(straight, each(30, 45))
+  place = (day.yard.shots[0].ball() else panic("it was caught")).position.xy()
+  (x, y) = scenery.draw(160, 44, day.yard.rose, :lunch).pixel_at(place)
+  cells = places_of('%', day)
+  expect (cells.sum(cell => cell.0) / cells.size - x).abs() <= 1
+  expect (cells.sum(cell => cell.1) / cells.size - y / 2).abs() <= 1
+}
+
 // The keeper has touched a ball as it came within reach, and this many ticks have gone by.
 fn day_after(command: keeper.Command, ticks: Int) -> Game {
   ball = Ball { ..straight, position: vec3(0.3, 5.9, 1.9), velocity: vec3(0.0, 0.7, -6.0) }
