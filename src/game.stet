@@ -65,6 +65,8 @@ fn Game.use_hands(edit self) {
 
   // No ball is touched while he holds one, or unless he's trying to.
   claim if old @keeper.pose is not :catching | :punching | :diving { identical(@yard, old @yard) }
+
+  // He stops the first ball at hand, and nothing else changes.
   claim @tick == old @tick
   claim every index, before in (old @yard).shots {
     now = @yard.shots[index]
@@ -153,6 +155,8 @@ pub fn Game.advance(edit self) {
 
   @tick += 1
   @yard.advance()
+
+  // The balls that were about to arrive are the ones that are now at hand.
   spec flown = self
   prove every index in 0..@yard.shots.size { @is_at_hand(index) == (old self).is_arriving(index) }
   prove every index in 0..@yard.shots.size {
@@ -162,6 +166,8 @@ pub fn Game.advance(edit self) {
   @use_hands()
   @keeper.advance()
   if @next_kick() is some(kick) and kick.tick <= @tick { @yard.kick(kick.ball) }
+
+  // Neither a touch nor a kick has changed which shots broke glass.
   prove every index, was in flown.yard.shots { @yard.shots[index].broken == was.broken }
   prove every index in 0..flown.yard.shots.size {
     every pane in 0..window.pane_count {

@@ -42,6 +42,8 @@ pub fn Yard.advance(edit self) {
 
     spec before = self
     @shots[index].advance(edit @rose)
+
+    // This shot can't change the window by which it, or any before it, was judged.
     prove every done in 0..=index {
       every pane in 0..window.pane_count {
         @is_broken_before(done, pane) == before.is_broken_before(done, pane)
