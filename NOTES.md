@@ -24,11 +24,13 @@
   into the nave. Balls don't hit the scaffolding, each other or the keeper's body.
 - A ball is out of play when it lands, though a kick may skip off the yard once on its way in.
 - The keeper reaches only a ball that's coming toward the wall, in his own story of the scaffolding.
-  His hands stay up for 0.7 s, and a punch lasts for about half a second.
+  His hands stay up for 0.7 s, and a punch lasts for about half a second. Each stops one ball, which
+  is the one that was kicked first if two are in reach. After a punch he can only run for 0.2 s.
 - With a ball in his hands he can run, but can't start a climb, a punch or a dive. He throws it back
   by himself, and that throw is harmless. After a dive he lies still for 0.6 s.
 - A punch goes to the side of him that the ball is on, or in a dive the way he's going. The further
-  he stretches, the faster the ball keeps coming toward the wall.
+  he stretches, the faster the ball keeps coming toward the wall. It keeps its spin, and can be
+  caught or punched again.
 - A day has three periods, each faster than the last, and always runs to its end. Of its 60 kicks,
   33 are bound for a pane, whole or not. No kick is aimed at the tracery, or leaves the screen on
   its way in.

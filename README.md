@@ -32,19 +32,37 @@ Many shots would hit only stone, or a pane that's already gone. Stopping one of 
 
 ## What's proved
 
-- A ball is always where its planned kick, or your last punch, would put it. No key changes a kick.
-  Unless you're catching, punching or diving, every ball just flies on.
+- A ball is always where its planned kick, or your last punch, would put it. No key changes a kick,
+  and the next ball is kicked when it's due, wherever you are.
+- In each tick you stop the first ball that's in your reach, if you're catching, punching or diving.
+  That may be one that you've punched before. Every other ball just flies on.
+- A caught ball breaks nothing. It fills your hands for the whole of a hold, which no key shortens,
+  and while you hold it you touch no other.
+- A punched ball flies on from where it was, with the same spin, and breaks any whole pane that it
+  reaches.
 - A shot counts as a save exactly when the untouched ball would have reached a pane that was still
   whole, and the real ball has ended without breaking one. A ball that you didn't touch never counts.
-- Each missing pane was broken by exactly one ball, which reached it. It stays broken.
-- A caught ball breaks nothing, and while you hold it you touch no other.
-- A punched ball flies on, and breaks any whole pane that it reaches.
+  A verdict never changes, and the total of saves counts each once.
+- Each missing pane was broken by exactly one ball, which reached the wall at that pane. It stays
+  broken, and the total of panes is 19 less the balls that broke one.
+- No key throws a day away or ends it, apart from quitting. The final view comes only when every
+  ball has been kicked and has finished, and only R and Enter start a new day from there.
+- During play, a pause and the final view, any glass that's painted is painted from the day's own
+  window.
 - You never leave the scaffolding.
 
-The proofs take one tick of a ball's physics as given. That step, which sees only the ball, is only
-tested: gravity, spin, bounces and which pane is where. So are the keeper's reach and timing, the
-choice of kicks, the totals, the keys and all the drawing, including that the final view shows
-exactly the surviving panes. Indexes and arithmetic that aren't proved safe are checked at run time.
+The proofs stop at these, which are only tested:
+
+- **The numbers of flight:** gravity, curl and bounces, that every flight and so every day ends, and
+  which pane is where on the wall. Free flight is compared with a slow model.
+- **The keeper's reach and timing:** which balls are in reach, how long a hold or any other pose
+  lasts, and which way and how fast a punch goes.
+- **What reaches the screen.** That play and the final view show exactly the surviving panes is
+  tested by reading them back from the screen, in pixels and in characters, at several sizes. The
+  totals as printed, the balls, their shadows and the commentary are tested too.
+- The choice of kicks, which key does what, the speed of the clock and the terminal.
+
+Indexes and arithmetic that aren't proved safe are checked at run time.
 
 ## The code
 
@@ -55,3 +73,6 @@ exactly the surviving panes. Indexes and arithmetic that aren't proved safe are 
 | keeper, children, game | The player, the day's kicks, and a tick of play |
 | app, news, view, main | The stages, the commentary, the keys and the terminal |
 | picture, camera, scenery, stained_glass, sprites, effects, scene, cards | The drawing |
+
+Two files only help the tests: players.tests has stand-ins for a person at the keys, and
+screens.tests reads the panes back from a screen.
