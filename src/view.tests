@@ -178,3 +178,22 @@ test "the top bar counts a save, and not a needless touch" {
   expect top_bar_after_catch(0.0).ends_with("Panes 19/19  Saves 1")
   expect top_bar_after_catch(0.8).ends_with("Panes 19/19  Saves 0")
 }
+
+// Plays a real day, with a stand-in at the keys, up to this tick.
+fn played(seed: u32, stand_in: players.Player, tick: Int) -> App {
+  var app = App.new(seed, :playing)
+  while app.day.tick < tick {
+    if stand_in.command(app.day) is some(command) { app.obey(command) }
+    app.advance()
+  }
+
+  app
+}
+
+test "a ball that's still coming in when a period begins isn't hidden by the advice" {
+  app = played(115, :puncher, 1460)
+  expect app.day.yard.shots.last()?.ball() is some(ball) and ball.is_incoming()
+  var player = Player { app, session: ui.Session.new((72, 22)) }
+  screen = player.play("")
+  expect screen.contains("When two come at once") and screen.contains("O")
+}
