@@ -1,6 +1,7 @@
 // A Session runs the view with no terminal.
-import vectors { vec3 }
+import vectors { vec2, vec3 }
 import ./players
+import ./scenery
 import ./screens
 import ./shot
 
@@ -196,4 +197,37 @@ test "a ball that's still coming in when a period begins isn't hidden by the adv
   var player = Player { app, session: ui.Session.new((72, 22)) }
   screen = player.play("")
   expect screen.contains("When two come at once") and screen.contains("O")
+}
+
+// Everything that a player has to judge happens against the wall: the panes, the shadows, the
+// keeper, and the balls in his reach.
+fn expect_clear_wall(app: App, columns: Int, rows: Int) {
+  var frame = Frame.new((columns, rows))
+  draw(edit frame, app, :glyphs)
+  shown = frame.runs()
+  bare = scene.draw(columns, rows - 2, app.day, app.recent, :glyphs).runs()
+  canvas = scenery.draw(columns, rows - 2, app.day.yard.rose, app.day.period())
+  (_, ground) = canvas.pixel_at(vec2(0.0, 0.0))
+  for row in 0..=ground / 2 { expect shown[row + 1] == bare[row] }
+}
+
+test "no text covers the wall at any time of day, in play or in a pause" {
+  var app = App.new(1, :playing)
+  while app.stage is :playing {
+    if app.day.tick % 60 == 0 {
+      var paused = app
+      paused.pause()
+      for shown in [app, paused] { expect_clear_wall(shown, 72, 22) }
+    }
+
+    app.advance()
+  }
+}
+
+test "no notice covers the wall on a screen of any shape" (wider: u8, taller: u8) {
+  var app = App.new(1, :playing)
+  for _ in 0..2 {
+    expect_clear_wall(app, min_columns + Int(wider) / 4, min_rows + Int(taller) / 8)
+    app.pause()
+  }
 }
