@@ -78,13 +78,20 @@ table advice(period: Period) -> Str {
   :after_school => "Nobody wants to go home. Leave what you can to the stone."
 }
 
+// A notice goes over the yard, just above the keys, since a ball may be coming in anywhere on the
+// wall.
+fn draw_notice(edit frame: Frame, title: Str, detail: Str) {
+  top = frame.rows - 3
+  for row in top..top + 2 { put_centered(edit frame, row, " ".repeat(64), plain) }
+  put_centered(edit frame, top, title, heading)
+  put_centered(edit frame, top + 1, detail, plain)
+}
+
 // The banner is up from the start of a period until just before its first kick.
 fn draw_banner(edit frame: Frame, day: Game) {
   first = day.kicks.first_where(kick => kick.period == day.period()) else return
   if day.tick > first.tick - 15 { return }
-  for row in 2..=3 { put_centered(edit frame, row, " ".repeat(64), plain) }
-  put_centered(edit frame, 2, first.period.title, heading)
-  put_centered(edit frame, 3, advice(first.period), plain)
+  draw_notice(edit frame, first.period.title, advice(first.period))
 }
 
 fn draw_play(edit frame: Frame, app: App, look: Look) {
@@ -109,7 +116,7 @@ fn draw(edit frame: Frame, app: App, look: Look) {
     :playing => draw_play(edit frame, app, look)
     :paused => {
       draw_play(edit frame, app, look)
-      put_centered(edit frame, frame.rows / 2, "  Paused. Press P to play on.  ", heading)
+      draw_notice(edit frame, "Paused", "Press P to play on.")
     }
     :final => cards.draw_final(edit frame, app.day.yard, app.seed, look)
   }

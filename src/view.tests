@@ -135,9 +135,6 @@ test "from play to the final view, the screen has the day's own panes and saves"
       for keys in ["", "p"] {
         screen = player.play(keys)
         expect screen.lines()[0].trim_end().ends_with(" Panes {survivors.size}/19  Saves {saves}")
-
-        // On a small screen, the notice of a pause can hide the middle of a pane.
-        if keys == "p" and size.0 < 160 { continue }
         expect screens.panes_in_scene(player.render(), look, bar_rows: 1) == survivors
       }
 
