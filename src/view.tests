@@ -228,3 +228,23 @@ test "no notice covers the wall on a screen of any shape" (wider: u8, taller: u8
     app.pause()
   }
 }
+
+fn top_bar_of(app: App) -> Text {
+  var player = Player { app, session: ui.Session.new((72, 22)) }
+  player.play("").lines()[0]
+}
+
+test "a ball that's left to break a pane isn't called well left as the glass falls" {
+  // A ball breaks a pane in tick 2333, and an earlier one that hit stone lands in tick 2343.
+  app = played(10, :idler, 2343)
+  expect app.recent.any(item => item.tick == 2333 and item.event is :shattered(..))
+  expect app.recent.any(item => item.tick == 2343 and item.event is :left)
+  expect top_bar_of(app).contains("breaks a pane!")
+}
+
+test "a ball that has just been saved isn't called well left" {
+  app = played(0, :catcher, 3754)
+  expect app.recent.any(item => item.tick == 3752 and item.event is :saved(_))
+  expect app.recent.any(item => item.tick == 3754 and item.event is :left)
+  expect top_bar_of(app).contains("Saved!")
+}
