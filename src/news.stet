@@ -8,6 +8,9 @@ import ./window { Pane }
 // How many ticks a piece of news lasts.
 const lifetime = 60
 
+// How many ticks it takes to read.
+const reading_time = 30
+
 pub type Event =
   | hit_stone
   | caught
@@ -32,6 +35,34 @@ pub fn Event.comment(self) -> Text? {
     :needless => "No save: it was harmless."
     :left => "Well left."
   }
+}
+
+fn News.is_fresh(self, tick: Int) -> Bool { tick - @tick < reading_time }
+
+// Returns the event for the commentary at this tick.
+pub fn headline(recent: [News], tick: Int) -> Event? {
+  // It's never made up, and there's always one if there's anything to say.
+  claim if result is some(event) {
+    any item in recent { item.event == event }
+  }
+
+  claim (result is none) == every item in recent { item.event is :hit_stone | :thrown_back }
+
+  // While the news of a broken pane is fresh, nothing else is said.
+  claim every item in recent {
+    if item.is_fresh(tick) and item.event is :shattered(..) | :own_goal(_) {
+      result is some(:shattered(..) | :own_goal(_))
+    }
+  }
+
+  // "Well left" is never said while there's fresh news of a ball that he touched.
+  claim every item in recent {
+    if item.is_fresh(tick) and item.event is :caught | :punched | :saved(_) | :needless {
+      result is not some(:left)
+    }
+  }
+
+  recent.last_where(item => item.event.comment() is not none)?.event
 }
 
 // Returns what happened to a shot in one tick, and where.

@@ -66,9 +66,8 @@ fn draw_top_bar(edit frame: Frame, day: Game, recent: [News]) {
   score = "{panes}  Saves {day.yard.count(:saved)}"
   frame.put(frame.columns - 1 - score.size, 0, score, heading)
 
-  latest = recent.last_where(item => item.event.comment() is not none)
-  if latest is some(item) and item.event.comment() is some(comment) {
-    put_centered(edit frame, 0, comment, style_of(item.event))
+  if news.headline(recent, day.tick) is some(event) and event.comment() is some(comment) {
+    put_centered(edit frame, 0, comment, style_of(event))
   }
 }
 
