@@ -34,6 +34,8 @@
 - A day has three periods, each faster than the last, and always runs to its end. Of its 60 kicks,
   33 are bound for a pane, whole or not. No kick is aimed at the tracery, or leaves the screen on
   its way in.
+- The top bar has the latest news. But for a second a broken pane comes before anything else, and
+  a ball that he touched comes before "Well left."
 - No text covers the wall. A period's advice and the notice of a pause go over the yard.
 - The final view offers the same day again, or the next. Nothing is saved.
 - Play pauses if the terminal becomes too small. Q quits at once, with no final view.

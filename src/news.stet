@@ -37,9 +37,14 @@ pub fn Event.comment(self) -> Text? {
   }
 }
 
+fn Event.is_breakage(self) -> Bool { self is :shattered(..) | :own_goal(_) }
+
+fn Event.is_keepers_doing(self) -> Bool { self is :caught | :punched | :saved(_) | :needless }
+
 fn News.is_fresh(self, tick: Int) -> Bool { tick - @tick < reading_time }
 
-// Returns the event for the commentary at this tick.
+// Returns the event for the commentary at this tick. A verdict can come long after its ball reached
+// the wall, so the latest news waits for any that matters more and is still being read.
 pub fn headline(recent: [News], tick: Int) -> Event? {
   // It's never made up, and there's always one if there's anything to say.
   claim if result is some(event) {
@@ -62,7 +67,11 @@ pub fn headline(recent: [News], tick: Int) -> Event? {
     }
   }
 
-  recent.last_where(item => item.event.comment() is not none)?.event
+  latest = recent.last_where(item => item.is_fresh(tick) and item.event.is_breakage())
+    else recent.last_where(item => item.is_fresh(tick) and item.event.is_keepers_doing())
+    else recent.last_where(item => item.event.comment() is not none)
+
+  latest?.event
 }
 
 // Returns what happened to a shot in one tick, and where.

@@ -1,3 +1,4 @@
+import vectors { vec3 }
 import ./players { Player }
 
 // Returns every event of a day, and the day as it ended.
@@ -36,4 +37,26 @@ test "only a save is announced as one" {
   expect Event.saved(:pip).comment() == "Saved! Bad luck, Pip."
   event = each(Event.caught, :punched, :shattered(0, :pip), :own_goal(0), :needless, :left)
   expect event.comment() is some(comment) and not comment.contains("Saved")
+}
+
+fn news_at(tick: Int, event: Event) -> News { News { tick, place: vec3(0.0, 0.0, 0.0), event } }
+
+test "news that matters less waits for a second, and no longer" {
+  (first, second) = each(
+    (Event.shattered(0, :pip), Event.left),
+    (Event.own_goal(0), Event.saved(:pip)),
+    (Event.saved(:pip), Event.left),
+  )
+  recent = [news_at(100, first), news_at(101, second)]
+  expect headline(recent, 129) == first and headline(recent, 130) == second
+}
+
+test "other news is shown as soon as it comes" {
+  (first, second) = each(
+    (Event.caught, Event.saved(:pip)),
+    (Event.punched, Event.own_goal(0)),
+    (Event.shattered(0, :pip), Event.shattered(1, :marta)),
+    (Event.left, Event.punched),
+  )
+  expect headline([news_at(100, first), news_at(101, second)], 101) == second
 }
