@@ -43,6 +43,15 @@ test "a dive goes the way he faces, and leaves him lying for a moment" {
   expect keeper.x == -320 and keeper.pose is :ready
 }
 
+test "after a dive in the middle of a climb he lies still, on a plank" {
+  var keeper = after([:climb_down], 13)
+  for command in [Command.climb_up, :climb_up, :dive] { keeper.obey(command) }
+  keeper.wait(10)
+  expect keeper.pose is :sprawled and keeper.y == 460
+  keeper.wait(30)
+  expect keeper.pose is :ready and keeper.y == 460
+}
+
 test "after a dive he can do nothing for 0.6 s, and after a punch he can only run for 0.2 s" {
   (command, from, to) = each((Command.dive, 10, 28), (:punch, 14, 20))
   for ticks in from..=to {
