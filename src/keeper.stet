@@ -67,6 +67,8 @@ pub type Keeper {
   // He never leaves the scaffolding.
   claim -plank_end <= @x <= plank_end and -plank_end <= @goal_x <= plank_end
   claim lowest_plank <= @y <= lowest_plank + plank_spacing * (plank_count - 1)
+  // When he lies down it's on a plank, and he's going nowhere.
+  claim if @pose is :sprawled { @y == plank_height(@plank) and @x == @goal_x }
 
 pub fn Keeper.new() -> Keeper { Keeper { y: plank_height(1), plank: 1 } }
 
