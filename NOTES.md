@@ -27,7 +27,8 @@
   His hands stay up for 0.7 s, and a punch lasts for about half a second. Each stops one ball, which
   is the one that was kicked first if two are in reach. After a punch he can only run for 0.2 s.
 - With a ball in his hands he can run, but can't start a climb, a punch or a dive. He throws it back
-  by himself, and that throw is harmless. After a dive he lies still for 0.6 s.
+  by himself, and that throw is harmless.
+- A dive ends any climb, on the nearest plank, where he lies still for 0.6 s.
 - A punch goes to the side of him that the ball is on, or in a dive the way he's going. The further
   he stretches, the faster the ball keeps coming toward the wall. It keeps its spin, and can be
   caught or punched again.

@@ -74,13 +74,23 @@ pub fn Keeper.new() -> Keeper { Keeper { y: plank_height(1), plank: 1 } }
 
 pub fn Keeper.feet(self) -> Vector { vec3(meters(@x), meters(@y), scaffold_z) }
 
+// A dive ends any climb, on whichever plank is nearest.
+fn Keeper.land(edit self) {
+  @plank = (@y - lowest_plank + plank_spacing / 2) / plank_spacing
+  @y = plank_height(@plank)
+  @goal_x = @x
+}
+
 fn Keeper.begin(edit self, pose: Pose) {
+  if pose is :sprawled { @land() }
   @pose = pose
   @ticks_left = pose.ticks
 }
 
 // The planks' ends stop him.
 fn Keeper.head_for(edit self, distance: Int) {
+  proved require @pose is not :sprawled
+
   @goal_x = (@x + @facing.sign * distance).clamp(-plank_end, plank_end)
 }
 

@@ -52,6 +52,19 @@ test "after a dive in the middle of a climb he lies still, on a plank" {
   expect keeper.pose is :ready and keeper.y == 460
 }
 
+test "a dive still takes him up or down one story" {
+  (climb, height) = each((Command.climb_up, 720), (:climb_down, 200))
+  keeper = after([climb, :dive], 10)
+  expect keeper.pose is :sprawled and keeper.x == 320 and keeper.y == height
+}
+
+test "a dive that meets a ball ends on the nearest plank" {
+  (ticks, height) = each((6, 460), (7, 720))
+  var keeper = after([:climb_up, :dive], ticks)
+  expect keeper.meet(incoming(keeper.feet().x, 7.0)) is some(:punch(_))
+  expect keeper.y == height
+}
+
 test "after a dive he can do nothing for 0.6 s, and after a punch he can only run for 0.2 s" {
   (command, from, to) = each((Command.dive, 10, 28), (:punch, 14, 20))
   for ticks in from..=to {
