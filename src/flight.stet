@@ -96,6 +96,14 @@ pub fn Ball.next(self) -> Ball {
 
   claim if result.contact is :wall { window.glass_at(result.position.xy()) is none }
 
+  // No ball gets past the wall, or leaves play there, without hitting any pane that's in its way.
+  claim if @is_live()
+      and @drifted().position.z < 0.0
+      and not cathedral.is_in_buttress(@drifted().position) {
+    result.position.z == 0.0
+      and (result.contact is :pane(_)) == (window.glass_at(result.position.xy()) is not none)
+  }
+
   if not @is_live() { return self }
   var ball = @drifted()
   if cathedral.is_in_buttress(ball.position) { ball = ball.off_buttress(@position) }
