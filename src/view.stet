@@ -35,6 +35,8 @@ fn press(edit app: App, key: Key) {
       and app.stage is not :final
   }
 
+  claim if key is not :char('q') { ui.quit never called }
+
   // Only R and Enter leave the final view.
   claim if old app.stage is :final and key is not :char('r') | :enter { identical(app, old app) }
 
@@ -123,8 +125,9 @@ fn draw(edit frame: Frame, app: App, look: Look) {
 
 // This runs again after every key or timer, so it changes the state only inside a handler.
 pub fn show(edit app: App, look: Look) {
-  // A new day comes only by way of a key, or else the claims on `press` could be bypassed.
+  // Only a key starts a new day or quits, or else the claims on `press` could be bypassed.
   claim never uses App.new except [press]
+  claim never uses ui.quit except [press]
 
   ui.intercept_keys(event => {
     :key(key, :plain | :shift) = event else return false
