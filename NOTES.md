@@ -31,7 +31,7 @@
 - A dive ends any climb, on the nearest plank, where he lies still for 0.6 s.
 - A punch goes to the side of him that the ball is on, or in a dive the way he's going. The further
   he stretches, the faster the ball keeps coming toward the wall. It keeps its spin, and can be
-  caught or punched again.
+  caught or punched again. Meeting it ends his run or dive.
 - A day has three periods, each faster than the last, and always runs to its end. Of its 60 kicks,
   33 are bound for a pane, whole or not. No kick is aimed at the tracery, or leaves the screen on
   its way in.

@@ -171,6 +171,14 @@ test "a punched ball is out of play as soon as it lands" {
   expect landing.next().contact is :out_of_play
 }
 
+test "a punch that meets a ball ends his run or dive on the spot" {
+  var keeper = after([:run(:left), each(Command.punch, :dive)], 2)
+  x = keeper.x
+  expect keeper.goal_x < x < 0 and keeper.meet(incoming(meters(x))) is some(:punch(_))
+  keeper.wait(30)
+  expect keeper.x == x
+}
+
 test "one punch or dive stops one ball" {
   var keeper = after([each(Command.punch, :dive)])
   expect keeper.meet(incoming(0.0)) is some(:punch(_))
