@@ -27,6 +27,17 @@ test "the picture is in pixels only if the terminal has the colors for it" {
   expect main() == 0 and Stdout.out.contains("▀") == has_pixels
 }
 
+test "a day's number picks its kicks" {
+  run_as_written()
+
+  // On each of these days, the first kick breaks a pane within ten seconds.
+  (seed, child) = each(("2", "Marta"), ("4", "Odile"), ("7", "Yusuf"))
+  Env.arguments = ["--seed", seed]
+  Stdin.after(100ms, "\r")
+  Stdin.after(10s, "q")
+  expect main() == 0 and Stdout.out.contains(child)
+}
+
 test "a day's number has to be in range" {
   run_as_written()
   Env.arguments = ["--seed", each("-1", "4294967296", "monday")]
