@@ -5,11 +5,15 @@ import tasks
 import extra/tui
 
 // Plays the program's output on `screen`, which is a terminal emulator, until that shows `text`.
+// The limit is on the whole wait, since the game is never silent while it's being played.
 fn wait_for(terminal: net.Conn, edit screen: tui.Pane, text: Str) {
-  while not screen.frame(0).text().contains(text) {
-    output = tasks.limit_waits(10s, () => terminal.next()) catch _ { none }
-    _ = screen.push(output else panic("it didn't show {text}, but {screen.frame(0).text()}"))
-  }
+  tasks.limit_waits(
+    60s,
+    () => while not screen.frame(0).text().contains(text) {
+      output = terminal.next() catch _ { none }
+      _ = screen.push(output else panic("it didn't show {text}, but {screen.frame(0).text()}"))
+    },
+  )
 }
 
 fn main() {
