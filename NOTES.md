@@ -5,6 +5,11 @@
   Here it isn't, so a punch is credited only once the ball is out of play.
 - "The untouched ball" is taken to be the ball as it was kicked. So punching a harmless shot toward
   the glass and then catching it earns nothing.
+- Should a catch or a punch need timing? Here a new press starts it afresh, so holding C or X keeps
+  his hands out for as long as the key repeats, and a punch that misses can run straight into
+  another. The alternative is to ignore the key until he has recovered.
+- Should Q ask first? Here it quits at once, and it's next to W and A, so a slip loses the day and
+  its final view. The alternative is to quit only from a pause.
 
 ## Rules that must always hold
 1. A ball never bends to beat me. Its flight follows from its kick, its spin and its bounces, and

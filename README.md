@@ -36,6 +36,7 @@ Many shots would hit only stone, or a pane that's already gone. Stopping one of 
   and the next ball is kicked when it's due, wherever you are.
 - In each tick you stop the first ball that's in your reach, if you're catching, punching or diving.
   That may be one that you've punched before. Every other ball just flies on.
+- A ball that comes to the wall hits whatever pane is there, and no other.
 - A caught ball breaks nothing. It fills your hands for the whole of a hold, which no key shortens,
   and while you hold it you touch no other.
 - A punched ball flies on from where it was, with the same spin, and breaks any whole pane that it
@@ -45,11 +46,13 @@ Many shots would hit only stone, or a pane that's already gone. Stopping one of 
   A verdict never changes, and the total of saves counts each once.
 - Each missing pane was broken by exactly one ball, which reached the wall at that pane. It stays
   broken, and the total of panes is 19 less the balls that broke one.
-- No key throws a day away or ends it, apart from quitting. The final view comes only when every
+- No key throws a day away or ends it, apart from Q and Ctrl-C. The final view comes only when every
   ball has been kicked and has finished, and only R and Enter start a new day from there.
 - During play, a pause and the final view, any glass that's painted is painted from the day's own
   window.
-- You never leave the scaffolding.
+- You never leave the scaffolding, and after a dive you lie still on a plank.
+- The commentary picks nothing else over fresh news of a broken pane, and never picks "Well left"
+  over fresh news of a ball that you touched.
 
 The proofs stop at these, which are only tested:
 
@@ -59,7 +62,8 @@ The proofs stop at these, which are only tested:
   lasts, and which way and how fast a punch goes.
 - **What reaches the screen.** That play and the final view show exactly the surviving panes is
   tested by reading them back from the screen, in pixels and in characters, at several sizes. The
-  totals as printed, the balls, their shadows and the commentary are tested too.
+  totals as printed, the balls and their shadows are tested too, as is that no text covers the wall.
+- What counts as news for the commentary, and how long it's fresh.
 - The choice of kicks, which key does what, the speed of the clock and the terminal.
 
 Indexes and arithmetic that aren't proved safe are checked at run time.
