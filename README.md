@@ -50,7 +50,7 @@ Many shots would hit only stone, or a pane that's already gone. Stopping one of 
   ball has been kicked and has finished, and only R and Enter start a new day from there.
 - During play, a pause and the final view, any glass that's painted is painted from the day's own
   window.
-- You never leave the scaffolding, and after a dive you lie still on a plank.
+- You never leave the scaffolding, or lie down between its planks.
 - The commentary picks nothing else over fresh news of a broken pane, and never picks "Well left"
   over fresh news of a ball that you touched.
 
