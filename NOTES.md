@@ -1,15 +1,7 @@
 # Notes
 
 ## Open questions
-- SPEC.md doesn't say whether a punch is a save if the ball then comes back and breaks other glass.
-  Here it isn't, so a punch is credited only once the ball is out of play.
-- "The untouched ball" is taken to be the ball as it was kicked. So punching a harmless shot toward
-  the glass and then catching it earns nothing.
-- Should a catch or a punch need timing? Here a new press starts it afresh, so holding C or X keeps
-  his hands out for as long as the key repeats, and a punch that misses can run straight into
-  another. The alternative is to ignore the key until he has recovered.
-- Should Q ask first? Here it quits at once, and it's next to W and A, so a slip loses the day and
-  its final view. The alternative is to quit only from a pause.
+None.
 
 ## Rules that must always hold
 1. A ball never bends to beat me. Its flight follows from its kick, its spin and its bounces, and
@@ -19,8 +11,16 @@
 4. A ball that I catch breaks nothing, but while I hold it I can't stop another.
 5. A ball that I punch stays live, and can still break glass.
 6. The final view shows exactly the panes that survived.
+7. While I can see the game, an unfinished day is lost only if I answer Y to the question that Q
+   asks, or press Ctrl-C.
+8. Being asked costs me nothing: if I play on, the balls, the panes and the keeper are just as they
+   were.
 
 ## Other rules
+- A punch that comes back and breaks any pane is no save, so a punch is credited only once the ball
+  is out of play.
+- "The untouched ball" is the ball as it was kicked. So punching a harmless shot toward the glass
+  and then catching it earns nothing.
 - Whether a ball would have broken glass is judged at the moment when it would have arrived. If
   another ball breaks that pane first, the catch is no save. Two balls that are stopped on their way
   to one pane are two saves.
@@ -30,7 +30,10 @@
 - A ball is out of play when it lands, though a kick may skip off the yard once on its way in.
 - The keeper reaches only a ball that's coming toward the wall, in his own story of the scaffolding.
   His hands stay up for 0.7 s, and a punch lasts for about half a second. Each stops one ball, which
-  is the one that was kicked first if two are in reach. After a punch he can only run for 0.2 s.
+  is the one that was kicked first if two are in reach.
+- While his hands are free, C or X starts a catch or a punch afresh, and takes the place of one
+  that's under way. So holding the key keeps his hands out. When a punch meets a ball or runs out,
+  he can only run for 0.2 s.
 - With a ball in his hands he can run, but can't start a climb, a punch or a dive. He throws it back
   by himself, and that throw is harmless.
 - A dive ends any climb, on the nearest plank, where he lies still for 0.6 s.
@@ -42,6 +45,13 @@
   its way in.
 - The top bar has the latest news. But for a second a broken pane comes before anything else, and
   a ball that he touched comes before "Well left."
-- No text covers the wall. A period's advice and the notice of a pause go over the yard.
+- No text covers the wall. A period's advice, the notice of a pause and Q's question go over the
+  yard.
 - The final view offers the same day again, or the next. Nothing is saved.
-- Play pauses if the terminal becomes too small. Q quits at once, with no final view.
+- Play pauses if the terminal becomes too small.
+- During play or a pause, Q stops the day and asks "Leave this day unfinished?" Y then quits, with
+  exit status 0 and no final view. P, Esc, Enter or N plays on. Every other key does nothing, Q
+  included, and isn't remembered. Y and N do nothing anywhere else. Capitals count as small letters.
+- Q quits at once from the opening view and the final view, and while the terminal is too small.
+  Ctrl-C quits from anywhere, with exit status 130.
+- The question outlasts a resize. While the terminal is too small to show it, no key answers it.
