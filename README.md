@@ -39,6 +39,8 @@ Many shots would hit only stone, or a pane that's already gone. Stopping one of 
 - A ball that comes to the wall hits whatever pane is there, and no other.
 - A caught ball breaks nothing. It fills your hands for the whole of a hold, which no key shortens,
   and while you hold it you touch no other.
+- While your hands are free, raising them or punching starts that move afresh, in place of any catch
+  or punch that's under way.
 - A punched ball flies on from where it was, with the same spin, and breaks any whole pane that it
   reaches.
 - A shot counts as a save exactly when the untouched ball would have reached a pane that was still

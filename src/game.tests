@@ -73,6 +73,21 @@ test "after a catch he can't stop another ball for a second and a half, whatever
   expect day.panes() == if is_stopped and command is :raise_hands { 19 } else { 18 }
 }
 
+test "he can change his mind between a punch and a catch" {
+  (first, second) = each((Command.punch, Command.raise_hands), (:raise_hands, :punch))
+
+  // The ball comes into reach in tick 15, which is 10 ticks after the second key.
+  var day = Game.new([kick_at(14, 0.0, 1.9)])
+  day.obey(first)
+  for _ in 0..5 { day.advance() }
+  day.obey(second)
+  for _ in 0..9 { day.advance() }
+  expect day.yard.shots[0].handling is :untouched
+  day.advance()
+  handling = day.yard.shots[0].handling
+  expect if second is :raise_hands { handling is :caught } else { handling is :punched(_) }
+}
+
 // He has just punched a ball at a stretch, so that it will come back off a buttress at the glass.
 fn after_stretched_punch() -> Game {
   var day = Game.new([kick_at(1, 0.6, 1.9)])

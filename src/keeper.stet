@@ -101,6 +101,15 @@ pub fn Keeper.obey(edit self, command: Command) {
     @pose is :holding and @ticks_left == old @ticks_left and @plank == old @plank
   }
 
+  // While his hands are free, a catch or a punch starts afresh, in place of any that's under way.
+  claim if old @pose is :ready | :catching | :punching and command is :raise_hands {
+    @pose is :catching and @ticks_left == Pose.catching.ticks
+  }
+
+  claim if old @pose is :ready | :catching | :punching and command is :punch {
+    @pose is :punching and @ticks_left == Pose.punching.ticks
+  }
+
   if not (if command is :run(_) { @pose.is_upright } else { @pose.has_free_hands }) { return }
   match command {
     :run(side) => {

@@ -76,6 +76,52 @@ test "after a dive he can do nothing for 0.6 s, and after a punch he can only ru
   }
 }
 
+test "a second C starts the catch afresh" {
+  var keeper = after([:raise_hands], 15)
+  keeper.obey(:raise_hands)
+  keeper.wait(20)
+  expect keeper.pose is :catching
+  keeper.wait(1)
+  expect keeper.pose is :ready
+}
+
+test "a second X starts the punch afresh, and he can only run once that has run out" {
+  var keeper = after([:punch], 10)
+  keeper.obey(:punch)
+  keeper.wait(13)
+  expect keeper.pose is :punching
+  keeper.wait(1)
+  expect keeper.pose is :recoiling
+  keeper.wait(2)
+  keeper.obey(:punch)
+  keeper.wait(3)
+  expect keeper.pose is :recoiling
+  keeper.wait(1)
+  expect keeper.pose is :ready
+}
+
+test "holding C or X keeps his hands out" {
+  (command, pose) = each((Command.raise_hands, Pose.catching), (:punch, :punching))
+  var keeper = Keeper.new()
+  for _ in 0..90 {
+    keeper.obey(command)
+    keeper.advance()
+    expect keeper.pose == pose
+  }
+}
+
+test "once a punch meets a ball he can only run for 0.2 s, even if X is held" {
+  var keeper = after([:punch], 3)
+  expect keeper.meet(incoming(0.0)) is some(:punch(_))
+  for _ in 0..6 {
+    keeper.obey(:punch)
+    expect keeper.pose is :recoiling
+    keeper.advance()
+  }
+
+  expect keeper.pose is :ready
+}
+
 test "he touches a ball only when he tries to, and in time" {
   expect meeting([], incoming(0.0)) is none
   expect meeting([:raise_hands], incoming(0.0), 20) == :hold
