@@ -21,7 +21,11 @@ With fewer than 256 colors, or with NO_COLOR, it's drawn in characters.
 | X or K | Punch. It's quick and reaches further, but the ball may come back off a buttress |
 | Z or J | Dive the way you're facing, fists first |
 | P or Esc | Pause |
-| Q | Quit |
+| Q | Quit. During a day it asks first: Y quits, and P, Esc, Enter or N plays on |
+| Ctrl-C | Quit at once, from anywhere |
+
+The day stands still while you're asked, and no other key answers, not even a second Q. Q quits at
+once from the opening and final views, and while the terminal is too small.
 
 A ball shrinks as it flies in. Its **shadow** shows its true place against the wall, and the two meet
 as it arrives, so get to where the shadow is going, and press just before then. A mark beside the
@@ -48,8 +52,10 @@ Many shots would hit only stone, or a pane that's already gone. Stopping one of 
   A verdict never changes, and the total of saves counts each once.
 - Each missing pane was broken by exactly one ball, which reached the wall at that pane. It stays
   broken, and the total of panes is 19 less the balls that broke one.
-- No key throws a day away or ends it, apart from Q and Ctrl-C. The final view comes only when every
-  ball has been kicked and has finished, and only R and Enter start a new day from there.
+- No key throws a day away or ends it, apart from Y at the question, Q while the terminal is too
+  small, and Ctrl-C.
+- The final view comes only when every ball has been kicked and has finished, and only R and Enter
+  start a new day from there.
 - During play, a pause and the final view, any glass that's painted is painted from the day's own
   window.
 - You never leave the scaffolding, or lie down between its planks.

@@ -4,7 +4,8 @@ import ./game { Game }
 import ./keeper { Command }
 import ./news { News }
 
-pub type Stage = opening | playing | paused | final
+// `asking` is a pause in which the player is asked whether to leave the day unfinished.
+pub type Stage = opening | playing | paused | asking | final
 
 pub type App {
   pub readonly seed: u32,
@@ -27,6 +28,10 @@ pub fn App.new(seed: u32, stage: Stage = :opening) -> App {
 
 pub fn App.pause(edit self) {
   if @stage is :playing { @stage = :paused }
+}
+
+pub fn App.ask(edit self) {
+  if @stage is :playing | :paused { @stage = :asking }
 }
 
 pub fn App.carry_on(edit self) {

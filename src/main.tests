@@ -10,13 +10,24 @@ with Env = FakeEnv.new(),
   Stdout, Console = FakeStdout.new(),
   Terminal = FakeTerminal.new()
 
-test "q quits, and the terminal is put back" {
-  // If the q were lost, the program would rightly keep running.
+test "Q and then Y quits a day, and the terminal is put back" {
+  // If either key were lost, the program would rightly keep running.
   run_as_written()
   Stdin.after(100ms, "\r")
   Stdin.after(200ms, "q")
-  expect main() == 0 and Terminal.mode is :normal
-  expect Stdout.out.contains("Panes")
+  Stdin.after(10s, "y")
+  start = Clock.monotonic()
+  expect main() == 0 and Terminal.mode is :normal and Clock.monotonic() - start >= 10s
+  expect Stdout.out.contains("Panes") and Stdout.out.contains("unfinished?")
+  expect not Stdout.out.contains("EVENSONG")
+}
+
+test "at the opening view Y does nothing, and one Q quits" {
+  run_as_written()
+  Stdin.after(100ms, "y")
+  Stdin.after(1s, "q")
+  start = Clock.monotonic()
+  expect main() == 0 and Terminal.mode is :normal and Clock.monotonic() - start >= 1s
 }
 
 test "the picture is in pixels only if the terminal has the colors for it" {
@@ -34,7 +45,7 @@ test "a day's number picks its kicks" {
   (seed, child) = each(("2", "Marta"), ("4", "Odile"), ("7", "Yusuf"))
   Env.arguments = ["--seed", seed]
   Stdin.after(100ms, "\r")
-  Stdin.after(10s, "q")
+  Stdin.after(10s, "qy")
   expect main() == 0 and Stdout.out.contains(child)
 }
 
@@ -46,6 +57,7 @@ test "a day's number has to be in range" {
 
 test "Ctrl-C isn't a success" {
   run_as_written()
+  Stdin.after(100ms, each("y", "\r", "\rp", "\rq"))
   Stdin.after(200ms, "\x03")
   expect main() == 130
 }

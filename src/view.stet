@@ -27,7 +27,16 @@ table command_for(key: Key) -> Command? {
   else                                   => none
 }
 
-fn press(edit app: App, key: Key) {
+fn answer(edit app: App, key: Key) {
+  match key {
+    :char('y') => ui.quit()
+    :char('p') | :escape | :enter | :char('n') => app.carry_on()
+    else => {}
+  }
+}
+
+// `fits` is whether the terminal is large enough to show the game.
+fn press(edit app: App, key: Key, fits: Bool) {
   // Until the day is over, no key changes its kicks, balls or panes, or ends it.
   claim if old app.stage is not :final {
     identical(app.day.kicks, (old app).day.kicks)
@@ -35,14 +44,21 @@ fn press(edit app: App, key: Key) {
       and app.stage is not :final
   }
 
-  claim if key is not :char('q') { ui.quit never called }
+  // Y quits at a question that can be seen. Q quits only if there's no unfinished day to be seen,
+  // and no other key ever does.
+  claim (ui.quit called) == match key {
+    :char('y') => fits and old app.stage is :asking
+    :char('q') => not fits or old app.stage is :opening | :final
+    else => false
+  }
 
   // Only R and Enter leave the final view.
   claim if old app.stage is :final and key is not :char('r') | :enter { identical(app, old app) }
 
   if command_for(key) is some(command) { app.obey(command) }
   match key {
-    :char('q') => ui.quit()
+    :char('q') => if not fits or app.stage is :opening | :final { ui.quit() } else { app.ask() }
+    _ if app.stage is :asking => if fits { answer(edit app, key) }
     :char('p') | :escape => if app.stage is :paused { app.carry_on() } else { app.pause() }
     :enter => app.carry_on()
     :char('r') => app.replay()
@@ -119,6 +135,10 @@ fn draw(edit frame: Frame, app: App, look: Look) {
       draw_play(edit frame, app, look)
       draw_notice(edit frame, "Paused", "Press P to play on.")
     }
+    :asking => {
+      draw_play(edit frame, app, look)
+      draw_notice(edit frame, "Leave this day unfinished?", "Y to quit, P to play on.")
+    }
     :final => cards.draw_final(edit frame, app.day.yard, app.seed, look)
   }
 }
@@ -129,14 +149,14 @@ pub fn show(edit app: App, look: Look) {
   claim never uses App.new except [press]
   claim never uses ui.quit except [press]
 
-  ui.intercept_keys(event => {
-    :key(key, :plain | :shift) = event else return false
-    press(edit app, if key is :char(letter) { :char(letter.lower_ascii()) } else { key })
-    true
-  })
-
   ui.with_size((columns, rows) => {
     fits = columns >= min_columns and rows >= min_rows
+    ui.intercept_keys(event => {
+      :key(key, :plain | :shift) = event else return false
+      press(edit app, if key is :char(letter) { :char(letter.lower_ascii()) } else { key }, fits)
+      true
+    })
+
     if app.stage is :playing and ui.every("tick", 1s / flight.ticks_per_second) {
       if fits { app.advance() } else { app.pause() }
     }

@@ -7,6 +7,7 @@ import ./shot
 
 const left = "\x1b[D"
 const up = "\x1b[A"
+const escape = "\x1b"
 
 type Player { app: App, session: ui.Session, look: Look = :glyphs }
 
@@ -28,6 +29,10 @@ fn Player.play(edit self, keys: Str, ticks: Int = 0) -> Text {
 
 fn Player.render(edit self) -> Frame {
   @session.render((edit provider) => with ui.View = edit provider { show(edit @app, @look) })
+}
+
+fn is_question(screen: Str) -> Bool {
+  screen.contains("Leave this day unfinished?") and screen.contains("Y to quit, P to play on.")
 }
 
 test "the screen has the score and the keys" {
@@ -83,9 +88,9 @@ test "no key throws the day away, during play or a pause" {
   if each(false, true) { start.pause() }
   for key in "abcdefghijklmnopqrstuvwxyzR0 \r\t\x7f".chars {
     var player = Player { app: start, session: ui.Session.new((72, 22)) }
-    expect player.play("{key}").contains("Panes 18/19") or key == 'q'
+    expect player.play("{key}").contains("Panes 18/19")
     expect player.app.seed == 1 and player.app.day.tick == start.day.tick
-    expect player.app.day.yard == start.day.yard and player.session.has_quit() == (key == 'q')
+    expect player.app.day.yard == start.day.yard and not player.session.has_quit()
   }
 }
 
@@ -103,6 +108,98 @@ test "play waits while the terminal is too small" {
   expect player.app.day.tick == 0 and (columns < 2 or screen.contains("72 by 22"))
   player.session.resize((72, 22))
   expect player.play("").contains("Paused")
+}
+
+// On day 2, the player has pressed Enter, waited ten seconds and pressed Q.
+fn asked(columns: Int = 80, rows: Int = 24) -> Player {
+  var player = Player { ..Player.new(columns, rows), app: App.new(2) }
+  _ = player.play("\r")
+  for _ in 0..300 { player.app.advance() }
+  expect is_question(player.play("q")) and not player.session.has_quit()
+  player
+}
+
+test "Q stops the day and asks, and Y then quits" {
+  var player = asked()
+  screen = player.play("")
+  expect screen.lines()[0].contains("Panes 18/19")
+  expect player.play("", 300) == screen and not player.session.has_quit()
+  _ = player.play(each("y", "Y"))
+  expect player.session.has_quit()
+}
+
+test "stray keys don't answer the question, and aren't remembered" {
+  var player = asked()
+  expect is_question(player.play("q".repeat(20) + "awcxz r")) and not player.session.has_quit()
+  expect not is_question(player.play("n"))
+  while player.app.stage is :playing {
+    expect player.app.day.keeper == keeper.Keeper.new()
+    player.app.advance()
+  }
+
+  screen = player.play("")
+  expect screen.contains(" 4 of 19 panes survived") and not player.session.has_quit()
+  expect number_after("Saves", screen) == 0 and number_after("Well left", screen) == 45
+  expect player.app.day == played(2, :idler, player.app.day.tick).day
+  _ = player.play("q")
+  expect player.session.has_quit()
+}
+
+test "P, Esc, Enter or N plays on from just where the day stopped" {
+  var player = Player { ..Player.new(), app: played(2, :idler, 280) }
+  before = player.play("awz", 3)
+  app = player.app
+  expect app.day.keeper.pose is :diving and app.day.yard.shots.any(each => each.ball() is not none)
+  expect is_question(player.play("q", 30))
+  expect player.play(each("p", "P", escape, "\r", "n", "N")) == before and player.app == app
+  _ = player.play("", 3)
+  expect player.app.day.tick == app.day.tick + 3 and not player.session.has_quit()
+}
+
+test "Y and N do nothing in play or a pause, and the question takes a pause's place" {
+  var player = Player.new()
+  expect not is_question(player.play("yn", 3)) and player.app.day.tick == 3
+  expect player.play("pyn", 3).contains("Paused") and player.app.day.tick == 3
+  screen = player.play("Q", 3)
+  expect is_question(screen) and not screen.contains("Paused") and player.app.day.tick == 3
+  expect not is_question(player.play(escape, 3)) and player.app.day.tick == 6
+  expect not is_question(player.play("y", 3)) and player.app.day.tick == 9
+  expect not player.session.has_quit()
+}
+
+test "in the opening and final views Y and N do nothing, and one Q quits" {
+  var player = Player { ..Player.new(), app: App.new(1, each(app.Stage.opening, :playing)) }
+  while player.app.stage is :playing { player.app.advance() }
+  screen = player.play("")
+  expect player.play("ynYN", 3) == screen and not player.session.has_quit()
+  _ = player.play(each("q", "Q"))
+  expect player.session.has_quit()
+}
+
+test "the question outlasts a resize, and can't be answered while it's out of sight" {
+  var player = asked(72, 22)
+  screen = player.play("")
+  player.session.resize((100, 30))
+  expect is_question(player.play("", 3))
+  player.session.resize((60, 20))
+  expect player.play(each("", "y", "n", "p", "\r", escape), 3).contains("press Q to quit")
+  player.session.resize((72, 22))
+  expect player.play("", 3) == screen and not player.session.has_quit()
+}
+
+test "one Q quits while the terminal is too small" {
+  var player = Player.new()
+  _ = player.play(each("", "p", "q"))
+  player.session.resize(each((60, 20), (71, 24), (80, 21), (1, 1), (0, 0)))
+  _ = player.play("q")
+  expect player.session.has_quit()
+}
+
+test "Q asks as soon as the terminal is large enough again" {
+  var player = Player.new(60, 20)
+  _ = player.play("", each(0, 3))
+  player.session.resize((72, 22))
+  expect is_question(player.play("q")) and not player.session.has_quit()
 }
 
 // A real day, a moment before its end, when nothing is in front of the window. On the way the
@@ -132,7 +229,7 @@ test "from play to the final view, the screen has the day's own panes and saves"
   for look in Look.all {
     for size in screens.sizes {
       var player = Player { app, session: ui.Session.new(size), look }
-      for keys in ["", "p"] {
+      for keys in ["", "p", "q"] {
         screen = player.play(keys)
         expect screen.lines()[0].trim_end().ends_with(" Panes {survivors.size}/19  Saves {saves}")
         expect screens.panes_in_scene(player.render(), look, bar_rows: 1) == survivors
@@ -208,13 +305,14 @@ fn expect_clear_wall(app: App, columns: Int, rows: Int) {
   for row in 0..=ground / 2 { expect shown[row + 1] == bare[row] }
 }
 
-test "no text covers the wall at any time of day, in play or in a pause" {
+test "no text covers the wall at any time of day, in play, in a pause or at the question" {
   var app = App.new(1, :playing)
   while app.stage is :playing {
     if app.day.tick % 60 == 0 {
-      var paused = app
+      var paused = app, asking = app
       paused.pause()
-      for shown in [app, paused] { expect_clear_wall(shown, 72, 22) }
+      asking.ask()
+      for shown in [app, paused, asking] { expect_clear_wall(shown, 72, 22) }
     }
 
     app.advance()
@@ -223,10 +321,12 @@ test "no text covers the wall at any time of day, in play or in a pause" {
 
 test "no notice covers the wall on a screen of any shape" (wider: u8, taller: u8) {
   var app = App.new(1, :playing)
-  for _ in 0..2 {
-    expect_clear_wall(app, min_columns + Int(wider) / 4, min_rows + Int(taller) / 8)
-    app.pause()
-  }
+  (columns, rows) = (min_columns + Int(wider) / 4, min_rows + Int(taller) / 8)
+  expect_clear_wall(app, columns, rows)
+  app.pause()
+  expect_clear_wall(app, columns, rows)
+  app.ask()
+  expect_clear_wall(app, columns, rows)
 }
 
 fn top_bar_of(app: App) -> Text {

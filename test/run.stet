@@ -39,6 +39,15 @@ fn main() {
   terminal.add("p".bytes)
   wait_for(terminal, edit screen, "Paused")
   terminal.add("q".bytes)
+  wait_for(terminal, edit screen, "Leave this day unfinished?")
+
+  // The question is still there after the terminal has been too small.
+  for (rows, columns, text) in [(20, 60, "press Q to quit"), (24, 80, "Y to quit")] {
+    :done = Exec.resize(terminal, rows, columns) else panic("its terminal wasn't resized")
+    wait_for(terminal, edit screen, text)
+  }
+
+  terminal.add("y".bytes)
 
   // Read to the end, since it can't end while the terminal's buffer is full.
   while tasks.limit_waits(10s, () => terminal.next()) is not none {}
