@@ -53,7 +53,9 @@ Many shots would hit only stone, or a pane that's already gone. Stopping one of 
 - Each missing pane was broken by exactly one ball, which reached the wall at that pane. It stays
   broken, and the total of panes is 19 less the balls that broke one.
 - No key throws a day away or ends it, apart from Y at the question, Q while the terminal is too
-  small, and Ctrl-C.
+  small, and Ctrl-C. Only Q brings up the question.
+- Being asked costs you nothing. From Q until you play on, no key or tick changes the balls, the
+  panes or the keeper.
 - The final view comes only when every ball has been kicked and has finished, and only R and Enter
   start a new day from there.
 - During play, a pause and the final view, any glass that's painted is painted from the day's own
@@ -70,9 +72,11 @@ The proofs stop at these, which are only tested:
   lasts, and which way and how fast a punch goes.
 - **What reaches the screen.** That play and the final view show exactly the surviving panes is
   tested by reading them back from the screen, in pixels and in characters, at several sizes. The
-  totals as printed, the balls and their shadows are tested too, as is that no text covers the wall.
+  totals as printed, the balls and their shadows are tested too, as is that no text covers the wall,
+  and that the question is on the screen when you're asked.
 - What counts as news for the commentary, and how long it's fresh.
-- The choice of kicks, which key does what, the speed of the clock and the terminal.
+- The choice of kicks, which key makes which move, that capitals count as small letters, the speed
+  of the clock, and the terminal, including its size and Ctrl-C.
 
 Indexes and arithmetic that aren't proved safe are checked at run time.
 

@@ -27,6 +27,8 @@ pub fn App.new(seed: u32, stage: Stage = :opening) -> App {
 }
 
 pub fn App.pause(edit self) {
+  claim if old @stage is not :playing { identical(self, old self) }
+
   if @stage is :playing { @stage = :paused }
 }
 

@@ -52,6 +52,19 @@ fn press(edit app: App, key: Key, fits: Bool) {
     else => false
   }
 
+  // Only Q brings up the question, and it stays up until the player plays on.
+  spec plays_on = old app.stage is :asking and fits and key is :char('p' | 'n') | :escape | :enter
+  claim if plays_on { app.stage is :playing }
+  claim (app.stage is :asking)
+    == if old app.stage is :asking {
+      not plays_on
+    } else {
+      fits and key is :char('q') and old app.stage is :playing | :paused
+    }
+
+  // Being asked costs nothing, whatever is pressed at the question.
+  claim if old app.stage is :asking or app.stage is :asking { identical(app.day, (old app).day) }
+
   // Only R and Enter leave the final view.
   claim if old app.stage is :final and key is not :char('r') | :enter { identical(app, old app) }
 
@@ -143,28 +156,36 @@ fn draw(edit frame: Frame, app: App, look: Look) {
   }
 }
 
+fn show_at_size(edit app: App, look: Look, columns: Size, rows: Size) {
+  // A key is judged by the terminal's real size.
+  claim before press(_, _, is_in_sight) { is_in_sight == (columns >= 72 and rows >= 22) }
+
+  fits = columns >= min_columns and rows >= min_rows
+  ui.intercept_keys(event => {
+    :key(key, :plain | :shift) = event else return false
+    press(edit app, if key is :char(letter) { :char(letter.lower_ascii()) } else { key }, fits)
+    true
+  })
+
+  if app.stage is :playing and ui.every("tick", 1s / flight.ticks_per_second) {
+    if fits { app.advance() } else { app.pause() }
+  }
+
+  if fits {
+    ui.canvas((edit frame) => draw(edit frame, app, look))
+  } else {
+    ui.text("Make the terminal at least {min_columns} by {min_rows}, or press Q to quit.")
+  }
+}
+
 // This runs again after every key or timer, so it changes the state only inside a handler.
 pub fn show(edit app: App, look: Look) {
-  // Only a key starts a new day or quits, or else the claims on `press` could be bypassed.
+  // Only a key starts a new day, asks, plays on or quits, or else the claims on `press` could be
+  // bypassed.
   claim never uses App.new except [press]
+  claim never uses App.ask except [press]
+  claim never uses App.carry_on except [press]
   claim never uses ui.quit except [press]
 
-  ui.with_size((columns, rows) => {
-    fits = columns >= min_columns and rows >= min_rows
-    ui.intercept_keys(event => {
-      :key(key, :plain | :shift) = event else return false
-      press(edit app, if key is :char(letter) { :char(letter.lower_ascii()) } else { key }, fits)
-      true
-    })
-
-    if app.stage is :playing and ui.every("tick", 1s / flight.ticks_per_second) {
-      if fits { app.advance() } else { app.pause() }
-    }
-
-    if fits {
-      ui.canvas((edit frame) => draw(edit frame, app, look))
-    } else {
-      ui.text("Make the terminal at least {min_columns} by {min_rows}, or press Q to quit.")
-    }
-  })
+  ui.with_size((columns, rows) => show_at_size(edit app, look, columns, rows))
 }

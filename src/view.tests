@@ -202,6 +202,45 @@ test "Q asks as soon as the terminal is large enough again" {
   expect is_question(player.play("q")) and not player.session.has_quit()
 }
 
+// What a player can do around the question. `stray` is a key that means nothing in play either.
+type Step = q | y | n | p | esc | enter | stray | dive | wait | shrink | restore
+type Steps = List<Step> where it.size <= 30
+
+fn Player.act(edit self, step: Step) -> Text {
+  match step {
+    :q | :y | :n | :p => return @play(step.name)
+    :esc => return @play(escape)
+    :enter => return @play("\r")
+    :stray => return @play("r")
+    :dive => return @play("z")
+    :wait => return @play("", 2)
+    :shrink => @session.resize((60, 20))
+    :restore => @session.resize((72, 22))
+  }
+
+  @play("")
+}
+
+test "a day that's in sight is lost only by Y, and only with the question on the screen" (
+  steps: Steps,
+) {
+  var player = Player.new(72, 22)
+  var screen = player.play("")
+  for step in steps {
+    (seen, day) = (screen, player.app.day)
+    screen = player.act(step)
+    is_leaving = match step {
+      :y => is_question(seen)
+      :q => seen.contains("press Q to quit")
+      else => false
+    }
+
+    expect player.session.has_quit() == is_leaving
+    if is_leaving { return }
+    if is_question(seen) or is_question(screen) { expect player.app.day == day }
+  }
+}
+
 // A real day, a moment before its end, when nothing is in front of the window. On the way the
 // keeper has made saves and needless touches, left balls alone and lost panes.
 fn day_near_its_end() -> App {
