@@ -53,14 +53,10 @@ fn press(edit app: App, key: Key, fits: Bool) {
   }
 
   // Only Q brings up the question, and it stays up until the player plays on.
+  spec asks = old app.stage is :playing | :paused and fits and key is :char('q')
   spec plays_on = old app.stage is :asking and fits and key is :char('p' | 'n') | :escape | :enter
   claim if plays_on { app.stage is :playing }
-  claim (app.stage is :asking)
-    == if old app.stage is :asking {
-      not plays_on
-    } else {
-      fits and key is :char('q') and old app.stage is :playing | :paused
-    }
+  claim (app.stage is :asking) == (asks or (old app.stage is :asking and not plays_on))
 
   // Being asked costs nothing, whatever is pressed at the question.
   claim if old app.stage is :asking or app.stage is :asking { identical(app.day, (old app).day) }
