@@ -7,7 +7,8 @@ None.
 1. A ball never bends to beat me. Its flight follows from its kick, its spin and its bounces, and
    only my own hands can change it.
 2. I get credit for a save only if the ball, left alone, would have broken glass. I get it once.
-3. Each pane breaks only once, only when a ball hits it, and stays broken.
+3. Each pane breaks only once, only when a ball hits it, and stays broken. A pane that I buy for its
+   hole is a new one, and can itself break once.
 4. A ball that I catch breaks nothing, but while I hold it I can't stop another.
 5. A ball that I punch stays live, and can still break glass.
 6. The final view shows exactly the panes that survived.
@@ -15,6 +16,10 @@ None.
    asks, or press Ctrl-C.
 8. Being asked costs me nothing: if I play on, the balls, the panes and the keeper are just as they
    were.
+9. Every new pane is paid for. My saves in hand are always this week's saves less 3 for each pane
+   bought, and never below 0, however I quit and come back.
+10. Within a week, a hole is filled only when I buy its pane, and never during a day.
+11. Coming back gives me just the week that was last written, hole for hole.
 
 ## Other rules
 - A punch that comes back and breaks any pane is no save, so a punch is credited only once the ball
@@ -47,11 +52,40 @@ None.
   a ball that he touched comes before "Well left."
 - No text covers the wall. A period's advice, the notice of a pause and Q's question go over the
   yard.
-- The final view offers the same day again, or the next. Nothing is saved.
+- Without `--week`, the final view offers the same day again, or the next, and no file is read or
+  written.
+- A ball's shadow is easy to tell from a hole, with or without color.
 - Play pauses if the terminal becomes too small.
 - During play or a pause, Q stops the day and asks "Leave this day unfinished?" Y then quits, with
   exit status 0 and no final view. P, Esc, Enter or N plays on. Every other key does nothing, Q
   included, and isn't remembered. Y and N do nothing anywhere else. Capitals count as small letters.
-- Q quits at once from the opening view and the final view, and while the terminal is too small.
-  Ctrl-C quits from anywhere, with exit status 130.
+- Q quits at once from the opening view, the final view and the week's view, and while the terminal
+  is too small. Ctrl-C quits from anywhere, with exit status 130.
 - The question outlasts a resize. While the terminal is too small to show it, no key answers it.
+
+### The week
+- `--week FILE` plays Monday to Friday. Monday is day N of `--seed N`, or a random day, and has a
+  whole window. Each later day has the next number, which after 4294967295 is 0, and the window as
+  the evening left it. Stopping a ball that's bound for an old hole is no save.
+- A day's final view names the weekday, and counts that day's saves alone. R does nothing there.
+  Enter leads from it, and from the opening view, to the week's view, where Enter begins the next day.
+- A day's saves go into my hand when it ends, and carry over. A pane costs 3, and the glazier sets 4
+  an evening at most.
+- The marker starts each evening, and each run, on the first hole. It goes from the center through
+  the inner ring and then the outer, each clockwise from 12 o'clock, and wraps round. After a
+  purchase it moves to the next hole.
+- When G can't buy, the view gives the first of "No holes", "No more tonight" and "Not enough saves"
+  that applies. The words stay until I move the marker or begin a day.
+- The week is over after Friday, or when a day ends with no pane and fewer than 3 saves in hand. Its
+  result is the panes that are left. G and Enter then do nothing, though the marker still moves. B,
+  only there, sets up a new week from the number after the last day played, and keeps the best result.
+- While the terminal is too small to show the week's view, only Q and Ctrl-C work there.
+- FILE is written when a week begins, the moment a day ends and after each purchase, and at no other
+  time. A write is all or nothing. An unfinished day counts for nothing. If FILE exists, `--seed` is
+  ignored.
+- If FILE can't be read or created, or doesn't hold a complete week whose totals add up, it's named
+  on standard error and left untouched, and the exit status is 1. That includes a week that breaks
+  the rules above, such as one with a pane that was bought before it could be paid for.
+- If a later write fails, play goes on, and the final view and the week's view say "Not saved" until
+  one succeeds.
+- FILE isn't locked. If two runs share it, it holds the whole week of the one that wrote last.
