@@ -3,7 +3,7 @@ import ./children { Kick, Period }
 import ./flight { Ball, ticks_per_second }
 import ./keeper { Command, Keeper, Pose }
 import ./shot { Shot }
-import ./window
+import ./window { Window }
 import ./yard { Yard }
 
 // The day ends no sooner than this after its last kick.
@@ -22,8 +22,8 @@ pub type Game {
   // Nothing that's done to a game undoes any of it.
   claim every method { @carries_on_from(old self) }
 
-pub fn Game.new(take kicks: List<Kick>) -> Game {
-  Game { kicks, keeper: Keeper.new(), yard: Yard.new() }
+pub fn Game.new(take kicks: List<Kick>, rose: Window = Window.new()) -> Game {
+  Game { kicks, keeper: Keeper.new(), yard: Yard.new(rose) }
 }
 
 pub fn Game.next_kick(self) -> Kick? { copy @kicks.get(@yard.shots.size) }
@@ -179,6 +179,7 @@ pub fn Game.advance(edit self) {
 // Whether this is the same day as `before`, with no pane mended and no verdict changed.
 pub spec fn Game.carries_on_from(self, before: Game) -> Bool {
   identical(@kicks, before.kicks)
+    and @yard.at_dawn == before.yard.at_dawn
     and @tick >= before.tick
     and @yard.shots.size >= before.yard.shots.size
     and (every index, was in before.yard.shots { @yard.shots[index].keeps_verdict_of(was) })

@@ -68,6 +68,13 @@ pub fn Window.is_whole(self, pane: Pane) -> Bool { @whole[pane] }
 
 pub fn Window.whole_count(self) -> Int { @whole.count(is_whole => is_whole) }
 
+// Whether every hole in `other` is a hole in this window too.
+pub spec fn Window.is_part_of(self, other: Window) -> Bool {
+  every pane in 0..pane_count {
+    if @is_whole(pane) { other.is_whole(pane) }
+  }
+}
+
 // Returns whether the pane broke. A ball goes straight through one that's already broken.
 pub fn Window.strike(edit self, pane: Pane) -> Bool {
   claim result == (old self).is_whole(pane)

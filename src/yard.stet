@@ -3,14 +3,24 @@ import ./flight { Ball }
 import ./shot { Shot, Touch, Verdict }
 import ./window { Pane, Window }
 
-pub type Yard { pub readonly rose: Window, pub readonly shots: List<Shot> }
-  // A missing pane was broken by exactly one shot, and a whole pane by none.
+// `at_dawn` is the window as the day found it.
+pub type Yard {
+  pub readonly at_dawn: Window,
+  pub readonly rose: Window,
+  pub readonly shots: List<Shot>,
+}
+  // An old hole stays a hole.
+  claim @rose.is_part_of(@at_dawn)
+  // A pane that has gone since dawn was broken by exactly one shot, and any other by none.
   claim every pane in 0..window.pane_count {
-    @shots.count(each => each.broken == pane) == if @rose.is_whole(pane) { 0 } else { 1 }
+    @shots.count(each => each.broken == pane)
+      == if @at_dawn.is_whole(pane) and not @rose.is_whole(pane) { 1 } else { 0 }
   }
-  claim @rose.whole_count() == window.pane_count - @shots.count(each => each.broken is not none)
+  claim @rose.whole_count()
+    == @at_dawn.whole_count() - @shots.count(each => each.broken is not none)
+  claim every method { @at_dawn == old @at_dawn }
 
-pub fn Yard.new() -> Yard { Yard { rose: Window.new(), shots: [] } }
+pub fn Yard.new(rose: Window = Window.new()) -> Yard { Yard { at_dawn: rose, rose, shots: [] } }
 
 pub fn Yard.kick(edit self, ball: Ball) { @shots.push(Shot.new(ball)) }
 

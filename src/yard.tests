@@ -127,3 +127,13 @@ test "a harmless touch is a save exactly if a replay without it breaks glass" (p
     }
   }
 }
+
+test "an old hole can't be broken or saved" {
+  var rose = Window.new()
+  _ = rose.strike(0)
+  var yard = Yard.new(rose)
+  for ball in [at_eye, at_eye, at_top_light] { yard.kick(ball) }
+  yard.touch(0, each(Touch.hold, :punch(away)))
+  expect yard.settle() == [:needless, :left, :broke_glass]
+  expect yard.rose.whole_count() == 17 and yard.at_dawn == rose
+}
