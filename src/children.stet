@@ -32,6 +32,8 @@ pub table Period | title: Str      | kicks: Size | threats: Size | gap: Int | ru
   after_school   | "After school"  | 28          | 16            | 60       | 3          | 92
 }
 
+pub const kicks_per_day = Period.all.sum(period => period.kicks)
+
 const rushed_gap = 32
 
 // The lull before each period's first kick.

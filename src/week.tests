@@ -1,0 +1,36 @@
+import ./weeks { after, with_holes }
+
+test "each day has the next number, and after the largest comes 0" {
+  var week = Week.new(4294967295)
+  expect week.next_day() == 4294967295 and week.rose.whole_count() == 19
+  week.end_day(with_holes(2), 0)
+  expect week.next_day() == 0 and week.rose == with_holes(2)
+}
+
+test "a day's saves go into the hand, and carry over" {
+  week = after([(1, 4), (3, 7)])
+  expect week.in_hand == 11 and not week.is_over()
+  expect week.rows.map(row => (row.panes, row.saves)) == [(18, 4), (16, 7)]
+}
+
+test "the week is over after Friday" {
+  var week = after([(1, 6), (2, 6), (3, 6), (4, 6)])
+  expect not week.is_over() and week.best == 0
+  week.end_day(with_holes(5), 6)
+  expect week.is_over() and week.best == 14
+}
+
+test "a day that leaves no pane ends the week, unless there are 3 saves in hand" {
+  expect after([(5, 1), (9, 1), (19, 0)]).is_over()
+  expect not after([(5, 1), (9, 1), (19, 1)]).is_over()
+  expect not after([(5, 0), (9, 0), (18, 0)]).is_over()
+}
+
+test "the following week starts afresh from the next number, and keeps the best result" {
+  var week = after([(1, 6), (2, 6), (3, 6), (4, 6), (5, 6)]).following()
+  expect week == Week.new(6, best: 14)
+  (holes, best) = each((4, 15), (6, 14))
+  for _ in 0..5 { week.end_day(with_holes(holes), 0) }
+  expect week.best == best and week.following().monday == 11
+  expect after([(19, 2)]).following().monday == 2
+}
