@@ -1,8 +1,9 @@
 // A school week: one window that's kept from Monday to Friday, and the saves that pay to mend it.
 import ./children
-import ./window { Window, pane_count }
+import ./window { Pane, Window, pane_count }
 
 pub const pane_price = 3
+pub const panes_per_evening = 4
 
 const weekdays = ["Monday", "Tuesday", "Wednesday", "Thursday", "Friday"]
 
@@ -10,9 +11,16 @@ pub fn weekday(index: Int) -> Str { weekdays[index] }
 
 pub type Panes = Int where 0 <= it <= pane_count
 pub type Saves = Int where 0 <= it <= children.kicks_per_day
+pub type Bought = Int where 0 <= it <= panes_per_evening
 
-// A finished day. `panes` is how many survived it.
-pub data Row { panes: Panes, saves: Saves }
+// A finished day. `panes` is how many survived it, and `bought` how many were set that evening.
+pub data Row { panes: Panes, saves: Saves, bought: Bought }
+
+pub table Refusal  | message: Str {
+  no_holes         | "No holes"
+  no_more_tonight  | "No more tonight"
+  not_enough_saves | "Not enough saves"
+}
 
 // `monday` is the number of the week's first day, and `best` is the best result of this week, if
 // it's over, and of those before it.
@@ -24,13 +32,18 @@ pub type Week {
   pub readonly best: Panes,
 }
   claim @rows.size <= 5
-  claim @in_hand == @rows.sum(row => row.saves)
+  // Every new pane is paid for.
+  claim @in_hand == @rows.sum(row => row.saves) - 3 * @rows.sum(row => row.bought)
   // The window has the panes that the rows account for, and no day added any.
   claim @rose.whole_count() == panes_after(@rows)
   claim every index, row in @rows { row.panes <= panes_after(@rows[..index]) }
   claim if ends_week(@rows.size, @rose.whole_count(), @in_hand) { @best >= @rose.whole_count() }
+  // Only a purchase fills a hole.
+  claim every method except [buy] { @rose.is_part_of(old @rose) }
 
-fn panes_after(rows: [Row]) -> Int { rows.last()?.panes else pane_count }
+fn panes_after(rows: [Row]) -> Int {
+  if rows.last() is some(row) { row.panes + row.bought } else { pane_count }
+}
 
 pub fn Week.new(monday: u32, best: Panes = 0) -> Week {
   Week { monday, rows: [], rose: Window.new(), in_hand: 0, best }
@@ -53,14 +66,42 @@ pub fn Week.end_day(edit self, survivors: Window, saves: Saves) {
   proved require not @is_over()
   proved require survivors.is_part_of(@rose) and survivors.whole_count() <= @rose.whole_count()
   claim @rose == survivors and @in_hand == old @in_hand + saves and @monday == old @monday
-  claim @rows == old @rows + [Row { panes: survivors.whole_count(), saves }]
+  claim @rows == old @rows + [Row { panes: survivors.whole_count(), saves, bought: 0 }]
   claim @best == if @is_over() { max(old @best, survivors.whole_count()) } else { old @best }
 
   panes = survivors.whole_count()
-  @rows.push(Row { panes, saves })
+  @rows.push(Row { panes, saves, bought: 0 })
   @rose = survivors
   @in_hand += saves
   if ends_week(@rows.size, panes, @in_hand) { @best = max(@best, panes) }
+}
+
+// Returns the first reason why the glazier can't set a pane.
+pub fn Week.refusal(self) -> Refusal? {
+  if @rose.whole_count() == pane_count { return :no_holes }
+  if @rows.last()?.bought == panes_per_evening { return :no_more_tonight }
+  if @in_hand < pane_price { :not_enough_saves } else { none }
+}
+
+pub fn Week.buy(edit self, hole: Pane) {
+  proved require not @is_over() and @refusal() is none and not @rose.is_whole(hole)
+  claim @in_hand == old @in_hand - 3 and @monday == old @monday and @best == old @best
+  claim every pane in 0..pane_count {
+    @rose.is_whole(pane) == ((old @rose).is_whole(pane) or pane == hole)
+  }
+
+  // It goes in this evening's row, and the rest stay as they were.
+  claim @rows.size == (old @rows).size
+  claim every index, was in old @rows {
+    now = @rows[index]
+    now.panes == was.panes
+      and now.saves == was.saves
+      and now.bought == was.bought + if index == @rows.size - 1 { 1 } else { 0 }
+  }
+
+  @rows[@rows.size - 1].bought += 1
+  @rose.glaze(hole)
+  @in_hand -= pane_price
 }
 
 pub fn Week.following(self) -> Week {

@@ -34,3 +34,35 @@ test "the following week starts afresh from the next number, and keeps the best 
   expect week.best == best and week.following().monday == 11
   expect after([(19, 2)]).following().monday == 2
 }
+
+test "a pane costs 3 saves, and can break again" {
+  var week = after([(2, 4)])
+  week.buy(1)
+  expect week.rose == with_holes(1) and week.in_hand == 1
+  expect week.rows == [Row { panes: 17, saves: 4, bought: 1 }]
+  week.end_day(with_holes(2), 0)
+  expect week.rows[1] == Row { panes: 17, saves: 0, bought: 0 }
+}
+
+test "the glazier gives the first reason that applies" {
+  (holes, saves, bought, reason) = each(
+    (0, 0, 0, Refusal.no_holes),
+    (4, 12, 4, :no_holes),
+    (5, 12, 4, :no_more_tonight),
+    (5, 15, 4, :no_more_tonight),
+    (5, 11, 3, :not_enough_saves),
+  )
+  var week = after([(holes, saves)])
+  for hole in 0..bought {
+    expect week.refusal() is none
+    week.buy(hole)
+  }
+
+  expect week.refusal() == reason
+}
+
+test "spending the last saves on the only pane doesn't end the week" {
+  var week = after([(19, 3)])
+  week.buy(7)
+  expect week.in_hand == 0 and not week.is_over()
+}

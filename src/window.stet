@@ -85,3 +85,13 @@ pub fn Window.strike(edit self, pane: Pane) -> Bool {
 
   replace(edit @whole[pane], false)
 }
+
+pub fn Window.glaze(edit self, hole: Pane) {
+  proved require not @is_whole(hole)
+  claim @whole_count() == (old self).whole_count() + 1
+  claim every pane in 0..pane_count {
+    @is_whole(pane) == ((old self).is_whole(pane) or pane == hole)
+  }
+
+  @whole[hole] = true
+}
