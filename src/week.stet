@@ -1,4 +1,5 @@
 // A school week: one window that's kept from Monday to Friday, and the saves that pay to mend it.
+import json { Json }
 import ./children
 import ./window { Pane, Window, pane_count }
 
@@ -23,7 +24,7 @@ pub table Refusal  | message: Str {
 }
 
 // `monday` is the number of the week's first day, and `best` is the best result of this week, if
-// it's over, and of those before it.
+// it's over, and of those before it. A week that's read from a file is tested against the claims.
 pub type Week {
   pub readonly monday: u32,
   pub readonly rows: List<Row>,
@@ -32,14 +33,25 @@ pub type Week {
   pub readonly best: Panes,
 }
   claim @rows.size <= 5
-  // Every new pane is paid for.
-  claim @in_hand == @rows.sum(row => row.saves) - 3 * @rows.sum(row => row.bought)
+  // Every new pane is paid for, and none on credit.
+  claim @in_hand == unspent(@rows)
+  claim every days in 0..@rows.size { unspent(@rows[..days]) >= 0 }
   // The window has the panes that the rows account for, and no day added any.
   claim @rose.whole_count() == panes_after(@rows)
   claim every index, row in @rows { row.panes <= panes_after(@rows[..index]) }
+  claim every row in @rows { row.panes + row.bought <= pane_count }
+  // Nothing is played or bought once the week is over, and its result counts toward the best.
+  claim every days in 0..@rows.size {
+    panes_after(@rows[..days]) > 0 or unspent(@rows[..days]) >= 3
+  }
+  claim if @rows.size == 5 { @rows[4].bought == 0 }
   claim if ends_week(@rows.size, @rose.whole_count(), @in_hand) { @best >= @rose.whole_count() }
   // Only a purchase fills a hole.
   claim every method except [buy] { @rose.is_part_of(old @rose) }
+
+pub Week is Json { is_saved = true }
+
+fn unspent(rows: [Row]) -> Int { rows.sum(row => row.saves - 3 * row.bought) }
 
 fn panes_after(rows: [Row]) -> Int {
   if rows.last() is some(row) { row.panes + row.bought } else { pane_count }

@@ -1,6 +1,7 @@
 // The rose window: where its panes are, and which of them are still whole.
 //
 // Lengths are in meters. On the wall, x runs right from the window's axis and y up from the ground.
+import json { Json }
 import math { pi, tau }
 import vectors { vec2 }
 
@@ -57,6 +58,7 @@ pub fn glass_at(point: Point) -> Glass? {
 }
 
 pub type Window { whole: [Bool; pane_count] }
+pub Window is Json
 
 pub fn Window.new() -> Window {
   claim every pane in 0..pane_count { result.is_whole(pane) }

@@ -1,0 +1,112 @@
+import sim
+import system { FakeDisk }
+import ./weeks
+import ./window { Pane, Window }
+
+with Fs, Disk, FileInfo, FileControl = FakeDisk.new()
+
+test "a week begins if there's no file, and otherwise the file's week carries on" {
+  expect open("w", 8) == Week.new(8)
+  expect open("w", 99) == Week.new(8)
+}
+
+data Day { broken: List<Pane>, saves: week.Saves, wanted: List<Pane> }
+
+test "any week comes back as it was written, hole for hole" (monday: u32, days: List<Day>) {
+  var week = Week.new(monday)
+  for day in days {
+    if week.is_over() { week = week.following() }
+    var rose = copy week.rose
+    for pane in day.broken { _ = rose.strike(pane) }
+    week.end_day(rose, day.saves)
+    for pane in day.wanted {
+      if not week.is_over() and week.refusal() is none and not week.rose.is_whole(pane) {
+        week.buy(pane)
+      }
+    }
+
+    write("w", week)
+    expect open("w", 0) == week
+  }
+}
+
+// Each row has a day's panes, saves and purchases.
+fn file_with(rows: [(Int, Int, Int)], panes: Int, in_hand: Int, best: Int) -> Text {
+  days = rows.map(row => "\{\"panes\":{row.0},\"saves\":{row.1},\"bought\":{row.2}}").join(",")
+  whole = List.filled_by(19, pane => "{pane >= 19 - panes}").join(",")
+  "\{\"monday\":1,\"rows\":[{days}],\"rose\":\{\"whole\":[{whole}]},\"in_hand\":{in_hand},\"best\":{best}}"
+}
+
+const good = file_with([(6, 4, 1), (3, 4, 0)], 3, 5, 0)
+const to_thursday = [(9, 1, 0), (8, 1, 0), (7, 1, 0), (6, 1, 0)]
+
+test "a file in this format opens" {
+  var week = weeks.after([(13, 4)])
+  week.buy(12)
+  week.end_day(weeks.with_holes(16), 4)
+  io.save("w", good)
+  expect open("w", 0) == week
+  io.save("w", file_with(to_thursday + [(5, 0, 0)], 5, 4, 5))
+  expect open("w", 0).is_over()
+}
+
+fn expect_refused(contents: [u8]) {
+  io.save("w", contents)
+  expect open("w", 0) fails NotAWeek {}
+  expect io.read("w") == contents
+}
+
+test "a file that doesn't hold a complete week is refused, and left untouched" {
+  for size in 0..good.size { expect_refused(good.bytes[..size]) }
+  for contents in ["hello", "\{}", "null", good + good] { expect_refused(contents) }
+  for part in [`"monday":1,`, `,"best":0`, `,"bought":0`, "false,"] {
+    expect_refused(good.replace(part, ""))
+  }
+}
+
+test "a week whose totals don't add up is refused, and left untouched" {
+  for contents in [
+    file_with([(6, 4, 1)], 7, 4, 0),  // a pane that wasn't paid for
+    file_with([(6, 4, 1)], 7, 0, 0),  // a save that's gone missing
+    file_with([(6, 2, 1)], 7, -1, 0),  // a debt
+    file_with([(6, 0, 1), (6, 3, 0)], 6, 0, 0),  // a debt that was paid the next day
+    file_with([(6, 4, 1)], 8, 1, 0),  // a hole that filled itself
+    file_with([], 18, 0, 0),  // a hole before Monday
+    file_with([(6, 4, 1), (8, 0, 0)], 8, 1, 0),  // a hole that was filled during a day
+    file_with([(19, 3, 1), (19, 0, 0)], 19, 0, 0),  // a pane for no hole
+    file_with([(6, 15, 5)], 11, 0, 0),  // five panes in an evening
+    file_with([(6, 61, 0)], 6, 61, 0),  // more saves than kicks
+    file_with([(0, 2, 0), (0, 1, 0)], 0, 3, 0),  // a day after the week was lost
+    file_with(to_thursday + [(5, 0, 1)], 6, 1, 6),  // a purchase after Friday
+    file_with(to_thursday + [(5, 0, 0), (5, 0, 0)], 5, 4, 5),  // Saturday
+    file_with(to_thursday + [(5, 0, 0)], 5, 4, 4),  // a result that beats the best
+    file_with([], 19, 0, 20),  // a best that's more than a whole window
+  ] {
+    expect_refused(contents)
+  }
+}
+
+test "a file that can't be read isn't taken for a missing one" {
+  io.save("w", good)
+  Fs.read.answer_next(:failed(:denied))
+  expect open("w", 0) fails io.Error { reason: :denied, .. }
+  expect io.read("w") == good.bytes
+}
+
+test "a write that's cut short leaves the week as it was just before or just after" {
+  before = weeks.after([(6, 17)])
+  var after = copy before
+  after.buy(2)
+  write("w", before)
+  Disk.power_loss_after = each(0..10)
+  was_written = {
+    write("w", after)
+    true
+  } catch _ {
+    false
+  }
+
+  Disk.restart(each(0..10))
+  found = open("w", 0)
+  expect found == after or (found == before and not was_written)
+}
