@@ -3,27 +3,47 @@ import ./children
 import ./game { Game }
 import ./keeper { Command }
 import ./news { News }
+import ./week { Week }
 
 // `asking` is a pause in which the player is asked whether to leave the day unfinished.
-pub type Stage = opening | playing | paused | asking | final
+pub type Stage = opening | playing | paused | asking | final | week
 
+// `week` is none if each day has a window of its own.
 pub type App {
   pub readonly seed: u32,
   pub readonly stage: Stage,
   pub readonly day: Game,
   pub readonly recent: List<News> = [],
+  pub readonly week: Week? = none,
 }
   // The final view is never shown early, and nothing throws a day away before it.
   claim if @stage is :final { @day.is_over() }
   claim every method {
-    if old @stage is not :final { @seed == old @seed and @day.carries_on_from(old @day) }
+    if old @stage is not :final | :week { @seed == old @seed and @day.carries_on_from(old @day) }
+  }
+  claim if @stage is :week { @week is not none }
+  // The day that's under way is the week's next, and began with the window as the evening left it.
+  claim if @stage is :playing | :paused | :asking and @week is some(week) {
+    not week.is_over() and @seed == week.next_day() and @day.yard.at_dawn == week.rose
+  }
+  // A day counts for nothing until it ends, and it leads to the week's view only by the final view.
+  claim every method {
+    if old @stage is :playing | :paused | :asking and @stage is not :final {
+      @week == old @week and @stage is :playing | :paused | :asking
+    }
   }
 
 pub fn App.new(seed: u32, stage: Stage = :opening) -> App {
-  proved require stage is not :final
+  proved require stage is not :final | :week
   claim result.seed == seed and result.stage == stage and result.day.yard.shots.is_empty()
 
   App { seed, stage, day: Game.new(children.plan_day(seed)) }
+}
+
+pub fn App.for_week(week: Week) -> App {
+  claim result.week == week and result.stage is :opening
+
+  App { ..App.new(week.next_day()), week }
 }
 
 pub fn App.pause(edit self) {
@@ -37,11 +57,31 @@ pub fn App.ask(edit self) {
 }
 
 pub fn App.carry_on(edit self) {
-  if @stage is :final { self = App.new(@seed +% 1, :playing) } else { @stage = :playing }
+  match @stage {
+    :opening | :final if @week is not none => @stage = :week
+    :final => self = App.new(@seed +% 1, :playing)
+    :week => @begin_day()
+    :opening | :playing | :paused | :asking => @stage = :playing
+  }
+}
+
+fn App.begin_day(edit self) {
+  proved require @stage is :week
+
+  week = @week else panic("the week's view has a week")
+  if week.is_over() { return }
+  @seed = week.next_day()
+  @day = Game.new(children.plan_day(@seed), week.rose)
+  @recent = []
+  @stage = :playing
+}
+
+pub fn App.new_week(edit self) {
+  if @stage is :week and @week is some(week) and week.is_over() { @week = week.following() }
 }
 
 pub fn App.replay(edit self) {
-  if @stage is :final { self = App.new(@seed, :playing) }
+  if @stage is :final and @week is none { self = App.new(@seed, :playing) }
 }
 
 pub fn App.obey(edit self, command: Command) {
@@ -58,9 +98,19 @@ pub fn App.advance(edit self) {
     @day.tick == (old @day).tick + 1 and @stage == if @day.is_over() { :final } else { :playing }
   }
 
+  // The week then gets that day's window and saves.
+  claim if old @stage is :playing and @stage is :final and old @week is some(was) {
+    saves = @day.yard.count(:saved)
+    @week is some(now)
+      and now.rose == @day.yard.rose
+      and now.rows == was.rows + [week.Row { panes: now.rose.whole_count(), saves, bought: 0 }]
+  }
+
   if @stage is not :playing { return }
   before = @day
   @day.advance()
   news.update(edit @recent, before, @day)
-  if @day.is_over() { @stage = :final }
+  if not @day.is_over() { return }
+  @stage = :final
+  if edit @week is some(week) { week.end_day(@day.yard.rose, @day.yard.count(:saved)) }
 }

@@ -1,7 +1,8 @@
-// The opening and final views: the window on the left, and a few lines of text on the right.
+// The opening, final and week's views: the window on the left, and some text on the right.
 import extra/tui { Frame, Style }
 import ./picture { Look }
 import ./stained_glass
+import ./week { Week, weekday }
 import ./window { Window, pane_count }
 import ./yard { Yard }
 
@@ -46,10 +47,27 @@ table deans_remark(panes: Int) -> Str {
   else    => "We shall call it the Rose\nOpening from now on."
 }
 
-fn report(yard: Yard, seed: u32) -> Text {
-  panes = yard.rose.whole_count()
+const keys_after_a_day = """
+  #Enter  Play the next day
+  #R      Play this day again
+  #Q      Quit
   """
-    #EVENSONG, DAY {seed}
+
+const keys_after_a_weekday = """
+  #Enter  See the week
+  #Q      Quit
+  """
+
+fn report(yard: Yard, seed: u32, week: Week? = none) -> Text {
+  panes = yard.rose.whole_count()
+  (subtitle, keys) = if week is some(so_far) {
+    ("\n#{weekday(so_far.rows.size - 1)}", keys_after_a_weekday)
+  } else {
+    ("", keys_after_a_day)
+  }
+
+  """
+    #EVENSONG, DAY {seed}{subtitle}
 
     #{panes} of {pane_count} panes survived
 
@@ -60,8 +78,49 @@ fn report(yard: Yard, seed: u32) -> Text {
     The Dean looks up, and says:
     "{deans_remark(panes)}"
 
-    #Enter  Play the next day
-    #R      Play this day again
+    {keys}
+    """
+}
+
+fn table_line(title: Str, cells: [Text]) -> Text {
+  title.pad_end(9) + cells.map(cell => cell.pad_start(8)).join("")
+}
+
+// The table has room for five days, so that nothing below it moves as the week goes on.
+fn week_table(week: Week) -> Text {
+  var lines: List<Text> = [table_line("", ["Panes", "Saves", "Bought"])]
+  for index, row in week.rows {
+    lines.push(table_line(weekday(index), ["{row.panes}", "{row.saves}", "{row.bought}"]))
+  }
+
+  lines.grow_to(6, "")
+  lines.join("\n")
+}
+
+fn what_comes_next(week: Week) -> Text {
+  if not week.is_over() {
+    return "#Enter  Play {weekday(week.rows.size)}, day {week.next_day()}"
+  }
+
+  """
+    #The week is over
+    Result              {week.rose.whole_count()}
+    Best result         {week.best}
+
+    #B      Begin a new week
+    """
+}
+
+fn week_report(week: Week) -> Text {
+  """
+    #THE SCHOOL WEEK
+
+    {week_table(week)}
+
+    Panes now           {week.rose.whole_count()} of {pane_count}
+    Saves in hand       {week.in_hand}
+
+    {what_comes_next(week)}
     #Q      Quit
     """
 }
@@ -90,6 +149,10 @@ pub fn draw_opening(edit frame: Frame, look: Look) {
   draw_card(edit frame, Window.new(), instructions, look)
 }
 
-pub fn draw_final(edit frame: Frame, yard: Yard, seed: u32, look: Look) {
-  draw_card(edit frame, yard.rose, report(yard, seed), look)
+pub fn draw_final(edit frame: Frame, yard: Yard, seed: u32, look: Look, week: Week? = none) {
+  draw_card(edit frame, yard.rose, report(yard, seed, week), look)
+}
+
+pub fn draw_week(edit frame: Frame, week: Week, look: Look) {
+  draw_card(edit frame, week.rose, week_report(week), look)
 }

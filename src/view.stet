@@ -35,10 +35,18 @@ fn answer(edit app: App, key: Key) {
   }
 }
 
+fn press_at_week(edit app: App, key: Key) {
+  match key {
+    :enter => app.carry_on()
+    :char('b') => app.new_week()
+    else => {}
+  }
+}
+
 // `fits` is whether the terminal is large enough to show the game.
 fn press(edit app: App, key: Key, fits: Bool) {
   // Until the day is over, no key changes its kicks, balls or panes, or ends it.
-  claim if old app.stage is not :final {
+  claim if old app.stage is not :final | :week {
     identical(app.day.kicks, (old app).day.kicks)
       and identical(app.day.yard, (old app).day.yard)
       and app.stage is not :final
@@ -48,7 +56,7 @@ fn press(edit app: App, key: Key, fits: Bool) {
   // and no other key ever does.
   claim (ui.quit called) == match key {
     :char('y') => fits and old app.stage is :asking
-    :char('q') => not fits or old app.stage is :opening | :final
+    :char('q') => not fits or old app.stage is :opening | :final | :week
     else => false
   }
 
@@ -64,10 +72,17 @@ fn press(edit app: App, key: Key, fits: Bool) {
   // Only R and Enter leave the final view.
   claim if old app.stage is :final and key is not :char('r') | :enter { identical(app, old app) }
 
+  // In a week, R does nothing there, and Enter goes on to the week's view.
+  claim if old app.stage is :opening | :final and old app.week is not none {
+    app.week == old app.week and app.stage == if key is :enter { :week } else { old app.stage }
+  }
+
   if command_for(key) is some(command) { app.obey(command) }
   match key {
-    :char('q') => if not fits or app.stage is :opening | :final { ui.quit() } else { app.ask() }
+    :char('q') if not fits or app.stage is :opening | :final | :week => ui.quit()
+    :char('q') => app.ask()
     _ if app.stage is :asking => if fits { answer(edit app, key) }
+    _ if app.stage is :week => if fits { press_at_week(edit app, key) }
     :char('p') | :escape => if app.stage is :paused { app.carry_on() } else { app.pause() }
     :enter => app.carry_on()
     :char('r') => app.replay()
@@ -132,9 +147,14 @@ fn draw_play(edit frame: Frame, app: App, look: Look) {
 }
 
 fn draw(edit frame: Frame, app: App, look: Look) {
-  // Once play has begun, any glass that's painted is painted from the day's own window.
+  // Any glass that's painted is painted from the week's own window in the week's view, and
+  // otherwise, once play has begun, from the day's.
   claim before stained_glass.glass_paint(_, _, rose, _, _) {
-    app.stage is :opening or rose == app.day.yard.rose
+    match app.stage {
+      :opening => true
+      :week => rose == app.week?.rose
+      :playing | :paused | :asking | :final => rose == app.day.yard.rose
+    }
   }
 
   match app.stage {
@@ -148,7 +168,8 @@ fn draw(edit frame: Frame, app: App, look: Look) {
       draw_play(edit frame, app, look)
       draw_notice(edit frame, "Leave this day unfinished?", "Y to quit, P to play on.")
     }
-    :final => cards.draw_final(edit frame, app.day.yard, app.seed, look)
+    :final => cards.draw_final(edit frame, app.day.yard, app.seed, look, app.week)
+    :week => cards.draw_week(edit frame, app.week else panic("the week's view has a week"), look)
   }
 }
 
@@ -176,9 +197,10 @@ fn show_at_size(edit app: App, look: Look, columns: Size, rows: Size) {
 
 // This runs again after every key or timer, so it changes the state only inside a handler.
 pub fn show(edit app: App, look: Look) {
-  // Only a key starts a new day, asks, plays on or quits, or else the claims on `press` could be
-  // bypassed.
+  // Only a key starts a new day or week, asks, plays on or quits, or else the claims on `press`
+  // could be bypassed.
   claim never uses App.new except [press]
+  claim never uses App.new_week except [press]
   claim never uses App.ask except [press]
   claim never uses App.carry_on except [press]
   claim never uses ui.quit except [press]

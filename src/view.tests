@@ -4,6 +4,8 @@ import ./players
 import ./scenery
 import ./screens
 import ./shot
+import ./week { Week }
+import ./weeks
 
 const left = "\x1b[D"
 const up = "\x1b[A"
@@ -386,4 +388,103 @@ test "a ball that has just been saved isn't called well left" {
   expect app.recent.any(item => item.tick == 3752 and item.event is :saved(_))
   expect app.recent.any(item => item.tick == 3754 and item.event is :left)
   expect top_bar_of(app).contains("Saved!")
+}
+
+// The player has pressed Enter at the opening view.
+fn at_week(week: Week, columns: Int = 80, rows: Int = 24) -> Player {
+  var player = Player { ..Player.new(columns, rows), app: App.for_week(week) }
+  expect player.play("").contains("KEEPER OF THE ROSE WINDOW")
+  expect player.play("\r").contains("THE SCHOOL WEEK")
+  player
+}
+
+// Plays the rest of a day, with a command before each tick, and returns the final view.
+fn Player.finish_day(edit self, command: Command? = none) -> Text {
+  while @app.stage is :playing {
+    if command is some(pressed) { @app.obey(pressed) }
+    @app.advance()
+  }
+
+  @play("")
+}
+
+// Plays the next day from the week's view, and returns that view again.
+fn Player.play_day(edit self, command: Command? = none) -> Text {
+  _ = @play("\r")
+  _ = @finish_day(command)
+  @play("\r")
+}
+
+// Reads each row of the week's view, as panes, saves and bought.
+fn rows_on(screen: Str) -> List<(Int, Int, Int)> {
+  ["Monday", "Tuesday", "Wednesday", "Thursday", "Friday"].filter_map(name => {
+    numbers =
+      (try screen.cut_text("{name} ").1).words().list()[..3].filter_map(word => word.to_int())
+    (numbers[0], numbers[1], numbers[2])
+  })
+}
+
+fn Player.panes_shown(edit self) -> Set<Int> { screens.panes_on_card(@render(), @look) }
+
+fn is_over(screen: Str, result: Int, best: Int) -> Bool {
+  screen.contains("The week is over")
+    and number_after("Result", screen) == result
+    and number_after("Best result", screen) == best
+}
+
+test "a week has one window and five days, and B then begins another" {
+  var player = at_week(Week.new(8))
+  expect rows_on(player.play_day()) == [(5, 0, 0)]
+  expect player.play("\r").contains("Panes 5/19") and player.app.day.kicks == children.plan_day(9)
+  tuesday = player.finish_day()
+  expect tuesday.contains("Tuesday") and tuesday.contains("DAY 9")
+  expect number_after("Well left", tuesday) == 57 and not tuesday.contains("again")
+  expect player.play("r", 3) == tuesday and not player.play("\r").contains("The week is over")
+
+  for _ in 0..3 { _ = player.play_day() }
+  friday = player.play("")
+  expect rows_on(friday).map(row => row.0) == [5, 2, 1, 1, 1] and is_over(friday, 1, 1)
+  expect player.panes_shown() == Set.of([7]) and player.play("g\r", 3) == friday
+
+  fresh = player.play("b")
+  expect rows_on(fresh) == [] and player.panes_shown().size == 19
+  expect fresh.contains("Monday, day 13") and number_after("Saves in hand", fresh) == 0
+  for _ in 0..3 { _ = player.play_day() }
+  wednesday = player.play("")
+  expect rows_on(wednesday).map(row => row.0) == [5, 1, 0] and is_over(wednesday, 0, 1)
+}
+
+test "the final view counts one day's saves, and the week's view all that are in hand" {
+  var player = at_week(Week.new(7))
+  _ = player.play_day(:raise_hands)
+  expect player.play("\r").contains("Panes 6/19  Saves 0")
+  tuesday = player.finish_day(:raise_hands)
+  expect number_after("Saves", tuesday) == 3 and number_after("Needless touches", tuesday) == 2
+  screen = player.play("\r")
+  expect rows_on(screen) == [(6, 3, 0), (3, 3, 0)] and number_after("Saves in hand", screen) == 6
+}
+
+test "with no pane left, it takes 3 saves in hand to play on" {
+  expect is_over(at_week(weeks.after([(5, 1), (9, 1), (19, 0)])).play(""), 0, 0)
+  var player = at_week(weeks.after([(5, 1), (9, 1), (19, 1)]))
+  expect player.play("").contains("Play Thursday") and player.play("\r").contains("Panes 0/19")
+}
+
+test "until the week is over B does nothing, nor do the keys of play, and Q quits at once" {
+  var player = at_week(each(Week.new(1), weeks.after([(6, 17)])))
+  (screen, app) = (player.play(""), player.app)
+  expect player.play("brpynwscxz " + escape, 3) == screen and player.app == app
+  expect not player.session.has_quit()
+  _ = player.play("q")
+  expect player.session.has_quit()
+}
+
+test "only Q works at a week's view that's out of sight" {
+  var player = at_week(weeks.after([each((6, 17), (19, 0))]))
+  app = player.app
+  player.session.resize((60, 20))
+  _ = player.play("gdb\r", 3)
+  expect player.app == app
+  _ = player.play("q")
+  expect player.session.has_quit()
 }

@@ -16,6 +16,7 @@ pub type Bought = Int where 0 <= it <= panes_per_evening
 
 // A finished day. `panes` is how many survived it, and `bought` how many were set that evening.
 pub data Row { panes: Panes, saves: Saves, bought: Bought }
+pub type Rows = List<Row> where it.size <= 5
 
 pub table Refusal  | message: Str {
   no_holes         | "No holes"
@@ -27,12 +28,11 @@ pub table Refusal  | message: Str {
 // it's over, and of those before it. A week that's read from a file is tested against the claims.
 pub type Week {
   pub readonly monday: u32,
-  pub readonly rows: List<Row>,
+  pub readonly rows: Rows,
   pub readonly rose: Window,
   pub readonly in_hand: Size,
   pub readonly best: Panes,
 }
-  claim @rows.size <= 5
   // Every new pane is paid for, and none on credit.
   claim @in_hand == unspent(@rows)
   claim every days in 0..@rows.size { unspent(@rows[..days]) >= 0 }
