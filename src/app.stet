@@ -1,27 +1,37 @@
 // What the program is showing, and how that changes. This module knows nothing about the terminal.
 import ./children
 import ./game { Game }
-import ./keeper { Command }
+import ./keeper { Command, Side }
 import ./news { News }
-import ./week { Week }
+import ./week { Refusal, Week }
+import ./window { Pane }
 
 // `asking` is a pause in which the player is asked whether to leave the day unfinished.
 pub type Stage = opening | playing | paused | asking | final | week
 
-// `week` is none if each day has a window of its own.
+// `week` is none if each day has a window of its own. In the week's view, `marker` is the hole that
+// the glazier would fill, and `refusal` is why he has just declined to.
 pub type App {
   pub readonly seed: u32,
   pub readonly stage: Stage,
   pub readonly day: Game,
   pub readonly recent: List<News> = [],
   pub readonly week: Week? = none,
+  pub readonly marker: Pane? = none,
+  pub readonly refusal: Refusal? = none,
 }
   // The final view is never shown early, and nothing throws a day away before it.
   claim if @stage is :final { @day.is_over() }
   claim every method {
     if old @stage is not :final | :week { @seed == old @seed and @day.carries_on_from(old @day) }
   }
-  claim if @stage is :week { @week is not none }
+  // The week's view marks a hole if there is one.
+  claim if @stage is :week {
+    @week is some(week) and match @marker {
+      some(pane) => not week.rose.is_whole(pane)
+      none => week.rose.whole_count() == window.pane_count
+    }
+  }
   // The day that's under way is the week's next, and began with the window as the evening left it.
   claim if @stage is :playing | :paused | :asking and @week is some(week) {
     not week.is_over() and @seed == week.next_day() and @day.yard.at_dawn == week.rose
@@ -58,7 +68,10 @@ pub fn App.ask(edit self) {
 
 pub fn App.carry_on(edit self) {
   match @stage {
-    :opening | :final if @week is not none => @stage = :week
+    :opening | :final if @week is some(week) => {
+      @marker = week.rose.first_hole()
+      @stage = :week
+    }
     :final => self = App.new(@seed +% 1, :playing)
     :week => @begin_day()
     :opening | :playing | :paused | :asking => @stage = :playing
@@ -73,11 +86,33 @@ fn App.begin_day(edit self) {
   @seed = week.next_day()
   @day = Game.new(children.plan_day(@seed), week.rose)
   @recent = []
+  @refusal = none
   @stage = :playing
 }
 
 pub fn App.new_week(edit self) {
-  if @stage is :week and @week is some(week) and week.is_over() { @week = week.following() }
+  if @stage is :week and @week is some(week) and week.is_over() {
+    @week = week.following()
+    @marker = none
+  }
+}
+
+pub fn App.move_marker(edit self, side: Side) {
+  if @stage is :week and @week is some(week) and @marker is some(hole) {
+    @marker = week.rose.next_hole(hole, side.sign)
+    @refusal = none
+  }
+}
+
+pub fn App.buy(edit self) {
+  if @stage is not :week { return }
+  edit week = @week else panic("the week's view has a week")
+  if week.is_over() { return }
+  @refusal = week.refusal()
+  if @refusal is none and @marker is some(hole) {
+    week.buy(hole)
+    @marker = week.rose.next_hole(hole, 1)
+  }
 }
 
 pub fn App.replay(edit self) {

@@ -2,8 +2,8 @@
 import extra/tui { Frame, Style }
 import ./picture { Look }
 import ./stained_glass
-import ./week { Week, weekday }
-import ./window { Window, pane_count }
+import ./week { Refusal, Week, pane_price, panes_per_evening, weekday }
+import ./window { Pane, Window, pane_count }
 import ./yard { Yard }
 
 pub const plain = Style {
@@ -12,6 +12,10 @@ pub const plain = Style {
 }
 
 pub const heading = Style { ..plain, color: :rgb(255, 208, 96), bold: true }
+
+// The marker has a shape of its own, for a terminal with no color.
+const marker_text = "[X]"
+const marker_style = Style { color: heading.background, background: heading.color, bold: true }
 
 const text_columns = 38
 
@@ -97,21 +101,31 @@ fn week_table(week: Week) -> Text {
   lines.join("\n")
 }
 
-fn what_comes_next(week: Week) -> Text {
-  if not week.is_over() {
-    return "#Enter  Play {weekday(week.rows.size)}, day {week.next_day()}"
-  }
+fn glaziers_offer(week: Week, marker: Pane?, refusal: Refusal?) -> Text {
+  """
+    The glazier sets {panes_per_evening} panes an evening.
+    {if marker is some(hole) { "Marked: {window.name_of(hole)}" } else { "" }}
+    #{refusal?.message else ""}
 
+    #← →    Mark another hole  (or A D)
+    #G      Buy its pane, for {pane_price} saves
+    #Enter  Play {weekday(week.rows.size)}, day {week.next_day()}
+    """
+}
+
+fn outcome(week: Week) -> Text {
   """
     #The week is over
+
     Result              {week.rose.whole_count()}
     Best result         {week.best}
+
 
     #B      Begin a new week
     """
 }
 
-fn week_report(week: Week) -> Text {
+fn week_report(week: Week, marker: Pane?, refusal: Refusal?) -> Text {
   """
     #THE SCHOOL WEEK
 
@@ -120,22 +134,23 @@ fn week_report(week: Week) -> Text {
     Panes now           {week.rose.whole_count()} of {pane_count}
     Saves in hand       {week.in_hand}
 
-    {what_comes_next(week)}
+    {if week.is_over() { outcome(week) } else { glaziers_offer(week, marker, refusal) }}
     #Q      Quit
     """
 }
 
-fn draw_card(edit frame: Frame, rose: Window, text: Str, look: Look) {
+fn draw_card(edit frame: Frame, rose: Window, text: Str, look: Look, marker: Pane? = none) {
   require frame.columns > text_columns
 
   for row in 0..frame.rows { frame.put(0, row, " ".repeat(frame.columns), plain) }
   picture_columns = min(frame.columns - text_columns, 2 * frame.rows + 4)
   margin = (frame.columns - text_columns - picture_columns) / 2
-  frame.put_frame(
-    margin,
-    0,
-    stained_glass.portrait(picture_columns, frame.rows, rose).to_frame(look),
-  )
+  portrait = stained_glass.portrait(picture_columns, frame.rows, rose)
+  frame.put_frame(margin, 0, portrait.to_frame(look))
+  if marker is some(hole) {
+    (x, y) = portrait.pixel_at(window.middle_of(hole))
+    frame.put(margin + x - 1, y / 2, marker_text, marker_style)
+  }
 
   lines = text.lines()
   for index, line in lines {
@@ -153,6 +168,6 @@ pub fn draw_final(edit frame: Frame, yard: Yard, seed: u32, look: Look, week: We
   draw_card(edit frame, yard.rose, report(yard, seed, week), look)
 }
 
-pub fn draw_week(edit frame: Frame, week: Week, look: Look) {
-  draw_card(edit frame, week.rose, week_report(week), look)
+pub fn draw_week(edit frame: Frame, week: Week, marker: Pane?, refusal: Refusal?, look: Look) {
+  draw_card(edit frame, week.rose, week_report(week, marker, refusal), look, marker)
 }

@@ -1,5 +1,6 @@
 import ./players { Player }
 import ./screens
+import ./weeks
 
 test "all of the text fits beside the window" {
   remarks = List.filled_by(pane_count + 1, panes => "\"{deans_remark(panes)}\"")
@@ -58,5 +59,28 @@ test "the final view shows all, some or none of the panes, on any size of screen
   (size, look) = (each(screens.sizes), each(Look.all))
   for broken in [[], every_pane.filter(pane => pane % 3 == 0), every_pane] {
     expect_final_view(broken, size, look)
+  }
+}
+
+test "the week's view shows its window, and the marker on any hole, on any size of screen" {
+  (size, look) = (each(screens.sizes), each(Look.all))
+  for hole in every_pane {
+    var frame = Frame.new(size)
+    draw_week(edit frame, weeks.after([(hole + 1, 3)]), hole, none, look)
+    expect screens.marked_on_card(frame) == hole and frame.text().contains(window.name_of(hole))
+    expect screens.panes_on_card(frame, look) == screens.all_but(every_pane[..=hole])
+  }
+}
+
+test "all of a week's text fits beside the window" {
+  var week = Week.new(4294967290)
+  for _ in 0..5 {
+    var texts = Refusal.all.map(refusal => week_report(week, 18, refusal))
+    week.end_day(weeks.with_holes(1), 60)
+    texts.extend([week_report(week, 18, none), report(Yard.new(), 4294967295, week)])
+    for text in texts {
+      expect text.lines().size <= 22
+      expect text.lines().all(line => line.trim_prefix("#").char_count() < text_columns)
+    }
   }
 }

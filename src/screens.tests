@@ -91,3 +91,16 @@ pub fn panes_in_scene(frame: Frame, look: Look, bar_rows: Size = 0) -> Set<Int> 
 pub fn panes_on_card(frame: Frame, look: Look) -> Set<Int> {
   panes_seen(frame, look, Picture.new(frame.columns - 38, frame.rows, stained_glass.bounds), 0)
 }
+
+// Returns the pane that the middle of the marker is on.
+pub fn marked_on_card(frame: Frame) -> Pane? {
+  layout = Picture.new(frame.columns - 38, frame.rows, stained_glass.bounds)
+  for row, line in frame.text().lines() {
+    (before, some(_)) = line.cut_text("[X]") else continue
+    column = before.char_count() + 1
+    middle = (layout.point_at(column, 2 * row) + layout.point_at(column, 2 * row + 1)) / 2.0
+    return window.glass_at(middle)?.pane
+  }
+
+  none
+}

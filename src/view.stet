@@ -38,6 +38,9 @@ fn answer(edit app: App, key: Key) {
 fn press_at_week(edit app: App, key: Key) {
   match key {
     :enter => app.carry_on()
+    :left | :char('a') => app.move_marker(:left)
+    :right | :char('d') => app.move_marker(:right)
+    :char('g') => app.buy()
     :char('b') => app.new_week()
     else => {}
   }
@@ -75,6 +78,28 @@ fn press(edit app: App, key: Key, fits: Bool) {
   // In a week, R does nothing there, and Enter goes on to the week's view.
   claim if old app.stage is :opening | :final and old app.week is not none {
     app.week == old app.week and app.stage == if key is :enter { :week } else { old app.stage }
+  }
+
+  // Only G and B change the week, and only at a week's view that can be seen. B needs it to be
+  // over.
+  claim if not (old app.stage is :week and fits and key is :char('g' | 'b')) {
+    app.week == old app.week
+  }
+
+  claim if old app.stage is :week and fits and key is :char('b') and old app.week is some(was) {
+    app.week == if was.is_over() { was.following() } else { was }
+  }
+
+  // G fills the marked hole alone, for 3 saves, exactly when the glazier is willing.
+  claim if old app.stage is :week and fits and key is :char('g') and old app.week is some(was) {
+    can_buy = not was.is_over() and was.in_hand >= 3 and was.rows.last()?.bought != 4
+    if can_buy and old app.marker is some(hole) {
+      app.week is some(now) and now.in_hand == was.in_hand - 3 and every pane in 0..19 {
+        now.rose.is_whole(pane) == (was.rose.is_whole(pane) or pane == hole)
+      }
+    } else {
+      app.week == was
+    }
   }
 
   if command_for(key) is some(command) { app.obey(command) }
@@ -169,7 +194,10 @@ fn draw(edit frame: Frame, app: App, look: Look) {
       draw_notice(edit frame, "Leave this day unfinished?", "Y to quit, P to play on.")
     }
     :final => cards.draw_final(edit frame, app.day.yard, app.seed, look, app.week)
-    :week => cards.draw_week(edit frame, app.week else panic("the week's view has a week"), look)
+    :week => {
+      week = app.week else panic("the week's view has a week")
+      cards.draw_week(edit frame, week, app.marker, app.refusal, look)
+    }
   }
 }
 
@@ -197,10 +225,11 @@ fn show_at_size(edit app: App, look: Look, columns: Size, rows: Size) {
 
 // This runs again after every key or timer, so it changes the state only inside a handler.
 pub fn show(edit app: App, look: Look) {
-  // Only a key starts a new day or week, asks, plays on or quits, or else the claims on `press`
-  // could be bypassed.
+  // Only a key starts a new day or week, buys, asks, plays on or quits, or else the claims on
+  // `press` could be bypassed.
   claim never uses App.new except [press]
   claim never uses App.new_week except [press]
+  claim never uses App.buy except [press]
   claim never uses App.ask except [press]
   claim never uses App.carry_on except [press]
   claim never uses ui.quit except [press]

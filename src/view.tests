@@ -8,6 +8,7 @@ import ./week { Week }
 import ./weeks
 
 const left = "\x1b[D"
+const right = "\x1b[C"
 const up = "\x1b[A"
 const escape = "\x1b"
 
@@ -467,7 +468,9 @@ test "the final view counts one day's saves, and the week's view all that are in
 test "with no pane left, it takes 3 saves in hand to play on" {
   expect is_over(at_week(weeks.after([(5, 1), (9, 1), (19, 0)])).play(""), 0, 0)
   var player = at_week(weeks.after([(5, 1), (9, 1), (19, 1)]))
-  expect player.play("").contains("Play Thursday") and player.play("\r").contains("Panes 0/19")
+  (keys, panes) = each(("", 0), ("g", 1))
+  expect player.play(keys).contains("Play Thursday")
+  expect player.play("\r").contains("Panes {panes}/19")
 }
 
 test "until the week is over B does nothing, nor do the keys of play, and Q quits at once" {
@@ -487,4 +490,76 @@ test "only Q works at a week's view that's out of sight" {
   expect player.app == app
   _ = player.play("q")
   expect player.session.has_quit()
+}
+
+fn Player.marked(edit self) -> window.Pane? { screens.marked_on_card(@render()) }
+
+test "a pane that's bought counts like any other, and can break" {
+  var player = at_week(Week.new(7))
+  expect rows_on(player.play_day(:raise_hands)) == [(6, 3, 0)]
+  var shown = player.panes_shown()
+  for _ in 0..13 {
+    if not player.play("").contains("outer, at 6 o'clock") { _ = player.play(right) }
+  }
+
+  screen = player.play("g")
+  expect shown.add(13) and player.panes_shown() == shown and not screen.contains("Not enough")
+  expect screen.contains("7 of 19") and number_after("Saves in hand", screen) == 0
+  expect player.play("g").contains("Not enough saves") and player.panes_shown() == shown
+
+  expect player.play("\r").contains("Panes 7/19")
+  tuesday = player.finish_day(:raise_hands)
+  expect number_after("Saves", tuesday) == 4 and number_after("Needless touches", tuesday) == 1
+  expect not player.panes_shown().has(13)
+  evening = player.play("\r")
+  expect rows_on(evening) == [(6, 3, 1), (3, 4, 0)] and number_after("Saves in hand", evening) == 4
+  expect not evening.contains("Not enough")
+}
+
+test "the marker visits every hole, and wraps round" {
+  var player = at_week(weeks.after([(6, 17)]))
+  key = each(right, "d", "D", left, "a", "A")
+  for hole in if [left, "a", "A"].has(key) { [5, 4, 3, 2, 1, 0] } else { [1, 2, 3, 4, 5, 0] } {
+    _ = player.play(key)
+    expect player.marked() == hole
+  }
+}
+
+test "the glazier sets four panes an evening, and the marker moves on after each" {
+  var player = at_week(weeks.after([(6, 17)]))
+  _ = player.play(left + left)
+  for hole in [5, 0, 1, 2] {
+    expect not player.play(each("g", "G")).contains("No more tonight") and player.marked() == hole
+  }
+
+  screen = player.play("g")
+  expect screen.contains("No more tonight") and number_after("Saves in hand", screen) == 5
+  expect rows_on(screen) == [(13, 17, 4)] and player.panes_shown() == screens.all_but([2, 3])
+  expect not player.play(right).contains("No more tonight")
+
+  _ = player.play_day()
+  tuesday = player.play("g")
+  expect rows_on(tuesday)[1].2 == 1 and number_after("Saves in hand", tuesday) == 2
+}
+
+test "with a whole window there's no marker, and G says that there are no holes" {
+  var player = at_week(each(Week.new(1), weeks.after([(0, 33)])))
+  expect player.play(right + "g").contains("No holes") and player.marked() is none
+  var mended = at_week(weeks.after([(1, 9)]))
+  expect mended.play("gg").contains("No holes") and mended.marked() is none
+}
+
+test "G buys nothing after Friday, whatever is in hand" {
+  var player = at_week(weeks.after([(1, 6), (2, 6), (3, 6), (4, 6), (5, 6)]))
+  screen = player.play("")
+  expect number_after("Saves in hand", screen) == 30 and is_over(screen, 14, 14)
+  expect player.play("g") == screen
+}
+
+test "without a week, G and B do nothing at the final view" {
+  var player = Player { ..Player.new(), app: App.new(2, :playing) }
+  screen = player.finish_day()
+  expect screen.contains(" 4 of 19 panes survived") and number_after("Well left", screen) == 45
+  expect number_after("Saves", screen) == 0 and player.play("gb", 3) == screen
+  expect player.play("r").contains("Panes 19/19") and player.app.seed == 2
 }

@@ -57,6 +57,23 @@ pub fn glass_at(point: Point) -> Glass? {
   if distance < radius { lights.glass_at(offset) } else { none }
 }
 
+fn ring_of(pane: Pane) -> Ring? {
+  if pane >= lights.first { lights } else if pane >= petals.first { petals } else { none }
+}
+
+pub fn middle_of(pane: Pane) -> Point {
+  ring = ring_of(pane) else return center
+  clockwise = tau * F64(pane - ring.first) / F64(ring.count)
+  center + vec2(clockwise.sin(), clockwise.cos()) * ring.head_distance
+}
+
+pub fn name_of(pane: Pane) -> Text {
+  ring = ring_of(pane) else return "the center"
+  hour = (pane - ring.first) * 12 / ring.count
+  side = if ring == lights { "outer" } else { "inner" }
+  "{side}, at {if hour == 0 { 12 } else { hour }} o'clock"
+}
+
 pub type Window { whole: [Bool; pane_count] }
 pub Window is Json
 
@@ -97,3 +114,19 @@ pub fn Window.glaze(edit self, hole: Pane) {
 
   @whole[hole] = true
 }
+
+// Returns the first hole after a pane, or before it if `step` is -1, wrapping round.
+pub fn Window.next_hole(self, from: Pane, step: Int) -> Pane? {
+  require step == 1 or step == -1
+  claim (result is none) == (@whole_count() == pane_count)
+  claim if result is some(hole) { not @is_whole(hole) }
+
+  for distance in 1..=pane_count {
+    pane = (from + step * distance).floor_mod(pane_count)
+    if not @is_whole(pane) { return pane }
+  }
+
+  none
+}
+
+pub fn Window.first_hole(self) -> Pane? { @next_hole(pane_count - 1, 1) }

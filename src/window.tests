@@ -30,3 +30,20 @@ test "a pane breaks only the first time that it's struck" (strikes: List<Pane>) 
   for at, pane in strikes { expect rose.strike(pane) == not strikes[..at].has(pane) }
   expect rose.whole_count() == pane_count - Set.of(strikes).size
 }
+
+test "a pane is named by its ring and its hour" {
+  expect name_of(0) == "the center" and name_of(1) == "inner, at 12 o'clock"
+  expect name_of(6) == "inner, at 10 o'clock" and name_of(7) == "outer, at 12 o'clock"
+  expect name_of(13) == "outer, at 6 o'clock" and name_of(18) == "outer, at 11 o'clock"
+}
+
+test "the next hole goes through every hole in order, either way round" (strikes: List<Pane>) {
+  var rose = Window.new()
+  for pane in strikes { _ = rose.strike(pane) }
+  holes = Set.of(strikes).keys().sorted()
+  expect rose.first_hole() == holes.first()
+  for index, hole in holes {
+    following = holes[(index + 1) % holes.size]
+    expect rose.next_hole(hole, 1) == following and rose.next_hole(following, -1) == hole
+  }
+}
