@@ -10,7 +10,8 @@ import ./window { Pane }
 pub type Stage = opening | playing | paused | asking | final | week
 
 // `week` is none if each day has a window of its own. In the week's view, `marker` is the hole that
-// the glazier would fill, and `refusal` is why he has just declined to.
+// the glazier would fill, and `refusal` is why he has just declined to. `is_unsaved` is whether the
+// last write of the week failed.
 pub type App {
   pub readonly seed: u32,
   pub readonly stage: Stage,
@@ -19,6 +20,7 @@ pub type App {
   pub readonly week: Week? = none,
   pub readonly marker: Pane? = none,
   pub readonly refusal: Refusal? = none,
+  pub is_unsaved: Bool = false,
 }
   // The final view is never shown early, and nothing throws a day away before it.
   claim if @stage is :final { @day.is_over() }

@@ -12,6 +12,7 @@ pub const plain = Style {
 }
 
 pub const heading = Style { ..plain, color: :rgb(255, 208, 96), bold: true }
+pub const warning = Style { ..heading, color: :rgb(255, 112, 112) }
 
 // The marker has a shape of its own, for a terminal with no color.
 const marker_text = "[X]"
@@ -139,12 +140,17 @@ fn week_report(week: Week, marker: Pane?, refusal: Refusal?) -> Text {
     """
 }
 
-fn draw_card(edit frame: Frame, rose: Window, text: Str, look: Look, marker: Pane? = none) {
+// Returns the left margin, and the width of the picture.
+fn layout(frame: Frame) -> (Size, Size) {
   require frame.columns > text_columns
 
-  for row in 0..frame.rows { frame.put(0, row, " ".repeat(frame.columns), plain) }
   picture_columns = min(frame.columns - text_columns, 2 * frame.rows + 4)
-  margin = (frame.columns - text_columns - picture_columns) / 2
+  ((frame.columns - text_columns - picture_columns) / 2, picture_columns)
+}
+
+fn draw_card(edit frame: Frame, rose: Window, text: Str, look: Look, marker: Pane? = none) {
+  for row in 0..frame.rows { frame.put(0, row, " ".repeat(frame.columns), plain) }
+  (margin, picture_columns) = layout(frame)
   portrait = stained_glass.portrait(picture_columns, frame.rows, rose)
   frame.put_frame(margin, 0, portrait.to_frame(look))
   if marker is some(hole) {
@@ -170,4 +176,10 @@ pub fn draw_final(edit frame: Frame, yard: Yard, seed: u32, look: Look, week: We
 
 pub fn draw_week(edit frame: Frame, week: Week, marker: Pane?, refusal: Refusal?, look: Look) {
   draw_card(edit frame, week.rose, week_report(week, marker, refusal), look, marker)
+}
+
+// This goes in the last row, which a final view and a week's view leave free.
+pub fn draw_not_saved(edit frame: Frame) {
+  (margin, picture_columns) = layout(frame)
+  frame.put(margin + picture_columns + 1, frame.rows - 1, "Not saved", warning)
 }

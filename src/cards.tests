@@ -79,7 +79,7 @@ test "all of a week's text fits beside the window" {
     week.end_day(weeks.with_holes(1), 60)
     texts.extend([week_report(week, 18, none), report(Yard.new(), 4294967295, week)])
     for text in texts {
-      expect text.lines().size <= 22
+      expect text.lines().size < 22  // The last row is for "Not saved".
       expect text.lines().all(line => line.trim_prefix("#").char_count() < text_columns)
     }
   }

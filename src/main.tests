@@ -1,9 +1,13 @@
 // These tests run the real main on a fake terminal. Time is simulated, so waiting takes no time.
+import json
 import sockets { FakeSignals }
-import system { FakeEnv, FakeLog, FakeStdin, FakeStdout }
+import system { FakeDisk, FakeEnv, FakeLog, FakeStdin, FakeStdout }
 import unix { FakeTerminal }
+import ./week
+import ./weeks
 
 with Env = FakeEnv.new(),
+  Fs, Disk, FileInfo, FileControl = FakeDisk.new(),
   Log = FakeLog.new(),
   Signals = FakeSignals.new(),
   Stdin = FakeStdin { input: [], stays_open: true },
@@ -72,4 +76,30 @@ test "the terminal is put back after SIGTERM" {
 test "it says so if there's no terminal" {
   Terminal.attached = false
   expect main() == 1 and Log.lines.any(line => line.contains("can't use the terminal"))
+}
+
+test "--week begins a week on --seed's day, and ignores --seed when there's a week already" {
+  run_as_written()
+  for seed in ["8", "99"] {
+    Env.arguments = ["--week", "w", "--seed", seed]
+    Stdin.after(100ms, "\r")
+    Stdin.after(200ms, "q")
+    expect main() == 0 and week_file.open("w", 0) == week.Week.new(8)
+  }
+
+  expect Stdout.out.contains("Monday, day 8") and not Stdout.out.contains("day 99")
+}
+
+test "a file that can't be used is named and left untouched, and the exit status is 1" {
+  run_as_written()
+  good = json.encode(weeks.after([(6, 17)]))
+  io.make_folders("folder")
+  io.save("empty", "")
+  io.save("hello", "hello")
+  io.save("half", good.first_bytes(good.size / 2))
+  before = (copy Fs.files, copy Fs.folders)
+  file = each("empty", "hello", "half", "folder", "nowhere/w")
+  Env.arguments = ["--week", file]
+  expect main() == 1 and Log.lines.any(line => line.contains(file))
+  expect (Fs.files, Fs.folders) == before and Stdout.out.is_empty()
 }

@@ -11,6 +11,7 @@ import ./news { Event, News }
 import ./picture { Look }
 import ./scene
 import ./stained_glass
+import ./week_file
 import ./window
 
 const min_columns = 72
@@ -122,7 +123,7 @@ fn put_centered(edit frame: Frame, row: Int, text: Str, style: Style) {
 fn style_of(event: Event) -> Style {
   match event {
     :saved(_) => Style { ..heading, color: :rgb(128, 255, 144) }
-    :shattered(..) | :own_goal(_) => Style { ..heading, color: :rgb(255, 112, 112) }
+    :shattered(..) | :own_goal(_) => cards.warning
     else => plain
   }
 }
@@ -199,13 +200,22 @@ fn draw(edit frame: Frame, app: App, look: Look) {
       cards.draw_week(edit frame, week, app.marker, app.refusal, look)
     }
   }
+
+  if app.is_unsaved and app.stage is :final | :week { cards.draw_not_saved(edit frame) }
 }
 
-fn show_at_size(edit app: App, look: Look, columns: Size, rows: Size) {
+fn save(edit app: App, file: Path) {
+  week = app.week else return
+  app.is_unsaved = false
+  week_file.write(file, week) catch _ { app.is_unsaved = true }
+}
+
+fn show_at_size(edit app: App, look: Look, file: Path?, columns: Size, rows: Size) {
   // A key is judged by the terminal's real size.
   claim before press(_, _, is_in_sight) { is_in_sight == (columns >= 72 and rows >= 22) }
 
   fits = columns >= min_columns and rows >= min_rows
+  week_before = app.week
   ui.intercept_keys(event => {
     :key(key, :plain | :shift) = event else return false
     press(edit app, if key is :char(letter) { :char(letter.lower_ascii()) } else { key }, fits)
@@ -216,6 +226,9 @@ fn show_at_size(edit app: App, look: Look, columns: Size, rows: Size) {
     if fits { app.advance() } else { app.pause() }
   }
 
+  // Only the two handlers above change the week. It's written before the change can be seen.
+  if app.week != week_before and file is some(path) { save(edit app, path) }
+
   if fits {
     ui.canvas((edit frame) => draw(edit frame, app, look))
   } else {
@@ -223,8 +236,9 @@ fn show_at_size(edit app: App, look: Look, columns: Size, rows: Size) {
   }
 }
 
-// This runs again after every key or timer, so it changes the state only inside a handler.
-pub fn show(edit app: App, look: Look) {
+// This runs again after every key or timer, so it changes the state only inside a handler. `file`
+// is where the week is kept.
+pub fn show(edit app: App, look: Look, file: Path? = none) {
   // Only a key starts a new day or week, buys, asks, plays on or quits, or else the claims on
   // `press` could be bypassed.
   claim never uses App.new except [press]
@@ -234,5 +248,5 @@ pub fn show(edit app: App, look: Look) {
   claim never uses App.carry_on except [press]
   claim never uses ui.quit except [press]
 
-  ui.with_size((columns, rows) => show_at_size(edit app, look, columns, rows))
+  ui.with_size((columns, rows) => show_at_size(edit app, look, file, columns, rows))
 }

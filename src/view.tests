@@ -1,4 +1,6 @@
 // A Session runs the view with no terminal.
+import io
+import system { FakeDisk }
 import vectors { vec2, vec3 }
 import ./players
 import ./scenery
@@ -7,12 +9,14 @@ import ./shot
 import ./week { Week }
 import ./weeks
 
+with Fs, Disk, FileInfo, FileControl = FakeDisk.new()
+
 const left = "\x1b[D"
 const right = "\x1b[C"
 const up = "\x1b[A"
 const escape = "\x1b"
 
-type Player { app: App, session: ui.Session, look: Look = :glyphs }
+type Player { app: App, session: ui.Session, look: Look = :glyphs, file: Path? = none }
 
 fn Player.new(columns: Int = 80, rows: Int = 24) -> Player {
   Player { app: App.new(1, :playing), session: ui.Session.new((columns, rows)) }
@@ -31,7 +35,7 @@ fn Player.play(edit self, keys: Str, ticks: Int = 0) -> Text {
 }
 
 fn Player.render(edit self) -> Frame {
-  @session.render((edit provider) => with ui.View = edit provider { show(edit @app, @look) })
+  @session.render((edit provider) => with ui.View = edit provider { show(edit @app, @look, @file) })
 }
 
 fn is_question(screen: Str) -> Bool {
@@ -399,11 +403,16 @@ fn at_week(week: Week, columns: Int = 80, rows: Int = 24) -> Player {
   player
 }
 
-// Plays the rest of a day, with a command before each tick, and returns the final view.
+// Plays the rest of a day, with a command before each tick, and returns the final view. To save
+// time, only the last ticks go through the view.
 fn Player.finish_day(edit self, command: Command? = none) -> Text {
   while @app.stage is :playing {
     if command is some(pressed) { @app.obey(pressed) }
-    @app.advance()
+    if @app.day.kicks.any(kick => @app.day.tick < kick.tick + 175) {
+      @app.advance()
+    } else {
+      _ = @play("", 1)
+    }
   }
 
   @play("")
@@ -562,4 +571,120 @@ test "without a week, G and B do nothing at the final view" {
   expect screen.contains(" 4 of 19 panes survived") and number_after("Well left", screen) == 45
   expect number_after("Saves", screen) == 0 and player.play("gb", 3) == screen
   expect player.play("r").contains("Panes 19/19") and player.app.seed == 2
+  expect Fs.files.is_empty()
+}
+
+// Starts on the week in saves/w, as main does, and presses Enter.
+fn from_file(monday: u32 = 99) -> Player {
+  Player { ..at_week(week_file.open("saves/w", monday), 72, 22), file: "saves/w" }
+}
+
+fn from_new_file(week: Week) -> Player {
+  io.make_folders("saves")
+  week_file.write("saves/w", week)
+  from_file()
+}
+
+test "a day is written as it ends, a purchase as it's made, and an unfinished day never" {
+  var player = from_new_file(Week.new(7))
+  _ = player.play("\r")
+  expect player.finish_day(:raise_hands).contains("EVENSONG")
+
+  player = from_file()
+  expect rows_on(player.play("")) == [(6, 3, 0)] and number_after("in hand", player.play("")) == 3
+  while player.marked() != 13 { _ = player.play(right) }
+  _ = player.play("g")
+  (panes, written) = (player.panes_shown(), io.read("saves/w"))
+  _ = player.play("\r")
+  while player.app.day.yard.count(:saved) == 0 or player.app.day.yard.rose.whole_count() == 7 {
+    player.app.obey(:raise_hands)
+    player.app.advance()
+  }
+
+  expect is_question(player.play("q", 3))
+  _ = player.play(each("y", "\x03"))
+  expect io.read("saves/w") == written
+
+  player = from_file()
+  screen = player.play("")
+  expect panes.size == 7 and player.panes_shown() == panes and rows_on(screen) == [(6, 3, 1)]
+  expect number_after("in hand", screen) == 0 and screen.contains("Play Tuesday, day 8")
+  expect player.play("\r").contains("Panes 7/19  Saves 0") and player.app.day.tick == 0
+}
+
+test "coming back doesn't bring the glazier back that evening" {
+  var player = from_new_file(weeks.after([(6, 17)]))
+  screen = player.play("ggggg")
+  var again = from_file()
+  expect screen.contains("No more tonight") and again.play("g") == screen
+}
+
+test "a week that's over comes back as it was, and so does the one that B begins" {
+  var player = from_new_file(Week.new(13, best: 1))
+  for _ in 0..3 { _ = player.play_day() }
+  var again = from_file()
+  expect is_over(player.play(""), 0, 1) and again.play("") == player.play("")
+  _ = again.play("b")
+  expect week_file.open("saves/w", 99) == Week.new(16, best: 1)
+}
+
+test "after a write fails, play goes on, and the views say so until one succeeds" {
+  var player = from_new_file(Week.new(7))
+  _ = player.play("\r")
+  io.remove_tree("saves")
+  expect player.finish_day(:raise_hands).contains("Not saved")
+  io.make_folders("saves")
+  expect player.play("\r" + right).contains("Not saved") and not io.exists("saves/w")
+  expect not player.play("g").contains("Not saved")
+  var again = from_file()
+  expect rows_on(again.play("")) == [(6, 3, 1)] and again.panes_shown() == player.panes_shown()
+}
+
+test "a purchase that couldn't be written is written with the next day" {
+  var player = from_new_file(weeks.after([(6, 17)]))
+  room = replace(edit Fs.free_bytes, 0)
+  expect player.play("g").contains("Not saved")
+  expect week_file.open("saves/w", 99) == weeks.after([(6, 17)])
+  Fs.free_bytes = room
+  expect not player.play_day().contains("Not saved")
+  expect week_file.open("saves/w", 99) == player.app.week
+}
+
+test "a week fits the smallest terminal without color, and goes on from the largest number to 0" {
+  var player = from_new_file(Week.new(4294967295))
+  expect player.play("").contains("Play Monday, day 4294967295")
+  expect player.play_day().contains("Play Tuesday, day 0")
+  for _ in 0..2 { _ = player.play_day() }
+  expect rows_on(player.play("")).map(row => row.0) == [3, 1, 0] and is_over(player.play(""), 0, 0)
+  for hole in 0..19 {
+    expect player.marked() == hole
+    _ = player.play(right)
+  }
+}
+
+type Evening = g | b | next | enter | q | y | come_back
+type Evenings = List<Evening> where it.size <= 25
+
+test "whatever is pressed, and however I come back, each new pane costs 3 saves" (
+  holes: week.Panes,
+  saves: week.Saves,
+  steps: Evenings,
+) {
+  var player = from_new_file(weeks.after([(min(holes, 18), saves)]))
+  first = player.panes_shown()
+  for step in steps {
+    _ = player.play(match step {
+      :g | :b | :q | :y => step.name
+      :next => right
+      :enter => "\r"
+      :come_back => ""
+    })
+
+    if step is :come_back or player.session.has_quit() { player = from_file() }
+  }
+
+  player = from_file()
+  bought = player.panes_shown().size - first.size
+  expect player.panes_shown().has_all(first) and bought <= min(4, saves / 3)
+  expect number_after("in hand", player.play("")) == saves - 3 * bought
 }

@@ -3,7 +3,13 @@ import io
 import json
 import ./week { Week }
 
-pub data NotAWeek {}
+pub data NotAWeek { name: Text }
+
+pub NotAWeek is Shown {
+  fn text(self) -> LogLine {
+    "{@name}: it doesn't hold a complete week whose totals add up"
+  }
+}
 
 // After a crash, the file has the old week or the new, and never a part of one.
 pub fn write(file: Path, week: Week) fails io.Error {
@@ -32,5 +38,5 @@ pub fn open(file: Path, monday: u32) -> Week fails io.Error | NotAWeek {
     return week
   }
 
-  json.decode_saved<Week>(contents) catch _ { fail NotAWeek {} }
+  json.decode_saved<Week>(contents) catch _ { fail NotAWeek { name: file.display() } }
 }

@@ -52,7 +52,7 @@ test "a file in this format opens" {
 
 fn expect_refused(contents: [u8]) {
   io.save("w", contents)
-  expect open("w", 0) fails NotAWeek {}
+  expect open("w", 0) fails NotAWeek { name: "w" }
   expect io.read("w") == contents
 }
 
