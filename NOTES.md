@@ -54,7 +54,8 @@ None.
   yard.
 - Without `--week`, the final view offers the same day again, or the next, and no file is read or
   written.
-- A ball's shadow is easy to tell from a hole, with or without color.
+- The shadow of a ball that's coming in has a bright rim, which no hole has. In characters, it's `%`
+  and a hole is blank.
 - Play pauses if the terminal becomes too small.
 - During play or a pause, Q stops the day and asks "Leave this day unfinished?" Y then quits, with
   exit status 0 and no final view. P, Esc, Enter or N plays on. Every other key does nothing, Q

@@ -115,6 +115,18 @@ pub fn Picture.disc(edit self, center: Point, radius: F64, paint: Paint, opacity
   }
 }
 
+// Draws a circle whose line is about a pixel wide, at any scale.
+pub fn Picture.ring(edit self, center: Point, radius: F64, paint: Paint, opacity: F64) {
+  (left, top) = @pixel_at(center + vec2(-radius, radius))
+  (right, bottom) = @pixel_at(center + vec2(radius, -radius))
+  for y in top - 1..=bottom + 1 {
+    for x in left - 1..=right + 1 {
+      cover = 1.5 - 2.0 * (radius - (@point_at(x, y) - center).length()).abs() * @scale
+      if cover > 0.0 { @dab(x, y, paint, opacity * min(cover, 1.0)) }
+    }
+  }
+}
+
 // Fills the box between two corners.
 pub fn Picture.box(
   edit self,

@@ -41,13 +41,15 @@ fn draw_scaffolding(edit canvas: Picture) {
 }
 
 // The sun is low behind the children, so a shadow marks the ball's true place against the wall. It
-// sharpens as the ball comes in.
+// sharpens as the ball comes in. A hole is a dark disc too, so a shadow has a bright rim.
 fn draw_shadow(edit canvas: Picture, ball: Ball) {
   place = ball.position
   if place.y > cathedral.roof_height(place.x) { return }
   nearness = max(1.0 - place.z / children.yard_z, 0.0)
   opacity = if ball.is_incoming() { 0.55 + 0.4 * nearness } else { 0.25 }
-  canvas.disc(place.xy(), 0.75 - 0.3 * nearness, paint(0x040210, '%'), opacity)
+  radius = 0.75 - 0.3 * nearness
+  canvas.disc(place.xy(), radius, paint(0x040210, '%'), opacity)
+  canvas.ring(place.xy(), radius, paint(0x60ffff, '%'), if ball.is_incoming() { 1.0 } else { 0.25 })
 }
 
 // A ball that's on its way out is dull, so that the eye goes to the others.

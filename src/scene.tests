@@ -1,4 +1,5 @@
 import ./screens
+import ./weeks
 import ./window
 
 // A day on which one ball has been flying for this long.
@@ -94,4 +95,38 @@ test "play shows any one pane as broken" {
   (pane, look) = (window.Pane(each(0..window.pane_count)), each(Look.all))
   frame = draw(80, 22, screens.day_with_broken([pane]), [], look)
   expect screens.panes_in_scene(frame, look) == screens.all_but([pane])
+}
+
+// The pixels that are as bright as a shadow's rim, and of its hue.
+fn rim_pixels(frame: tui.Frame) -> List<(Int, Int)> {
+  var pixels = List<(Int, Int)>()
+  for row, runs in frame.runs() {
+    cells = runs.flat_map(run => run.text.char_list().map(_ => run.style))
+    for column, style in cells {
+      for half, color in [style.color, style.background] {
+        is_rim = color is :rgb(red, green, blue) and red < 130 and min(green, blue) > 200
+        if is_rim { pixels.push((column, 2 * row + half)) }
+      }
+    }
+  }
+
+  pixels
+}
+
+test "a shadow over a hole has a bright rim or its own character, and a hole has neither" {
+  (columns, rows) = each((72, 20), (80, 22), (160, 48))
+  rose = weeks.with_holes(19)
+  place = window.middle_of(each(7, 10, 13, 16))
+  ball = Ball { ..straight, position: vec3(place.x, place.y, each(3.0, 8.0, 13.0)) }
+  var canvas = scenery.draw(columns, rows, rose, :lunch)
+  expect rim_pixels(canvas.to_frame(:pixels)) == [] and not canvas.to_frame(:glyphs).text().has('%')
+
+  draw_shadow(edit canvas, ball)
+  (x, y) = canvas.pixel_at(place)
+  rim = rim_pixels(canvas.to_frame(:pixels))
+  for (right, down) in [(-1, -1), (-1, 1), (1, -1), (1, 1)] {
+    expect rim.any(pixel => (pixel.0 - x) * right > 0 and (pixel.1 - y) * down > 0)
+  }
+
+  expect not rim.has((x, y)) and canvas.to_frame(:glyphs).text().lines()[y / 2][x] == '%'
 }
