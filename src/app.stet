@@ -27,6 +27,8 @@ pub type App {
   claim every method {
     if old @stage is not :final | :week { @seed == old @seed and @day.carries_on_from(old @day) }
   }
+  // A week is never dropped.
+  claim every method { (@week is none) == (old @week is none) }
   // The week's view marks a hole if there is one.
   claim if @stage is :week {
     @week is some(week) and match @marker {
@@ -129,6 +131,7 @@ pub fn App.obey(edit self, command: Command) {
 
 pub fn App.advance(edit self) {
   claim if old @stage is not :playing { identical(self, old self) }
+  claim @is_unsaved == old @is_unsaved
 
   // Time goes on a tick at a time, and the final view comes as soon as the day is over.
   claim if old @stage is :playing {

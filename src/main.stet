@@ -41,6 +41,17 @@ fn run_on_screen(edit app: App, file: Path?) -> ui.Ending {
 }
 
 fn main() -> u8 {
+  claim never uses files except [week_file.open, week_file.write]
+
+  // Without --week no file is read. With it, play begins from the week that was in the file.
+  claim before run_on_screen(start, kept_in) {
+    if kept_in is some(path) {
+      any week_file.open(from, _) returned week { from == path and start.week == week }
+    } else {
+      start.week is none and not week_file.open called
+    }
+  }
+
   options = cli.read<Options>("rose-window") catch e { return cli.report(e) }
   seed = options.seed else u32(Random.below(random_days))
   file = options.week?.path()

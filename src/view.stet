@@ -81,6 +81,15 @@ fn press(edit app: App, key: Key, fits: Bool) {
     app.week == old app.week and app.stage == if key is :enter { :week } else { old app.stage }
   }
 
+  // No key drops a week, or the warning that it hasn't been saved.
+  claim (app.week is none) == (old app.week is none)
+  claim app.week is none or app.is_unsaved == old app.is_unsaved
+
+  // Only Enter leaves the week's view, and not once the week is over.
+  claim if old app.stage is :week and old app.week is some(was) {
+    app.stage == if fits and key is :enter and not was.is_over() { :playing } else { :week }
+  }
+
   // Only G and B change the week, and only at a week's view that can be seen. B needs it to be
   // over.
   claim if not (old app.stage is :week and fits and key is :char('g' | 'b')) {
@@ -213,6 +222,19 @@ fn save(edit app: App, file: Path) {
 fn show_at_size(edit app: App, look: Look, file: Path?, columns: Size, rows: Size) {
   // A key is judged by the terminal's real size.
   claim before press(_, _, is_in_sight) { is_in_sight == (columns >= 72 and rows >= 22) }
+
+  // A week that has changed is written as it now is, and nothing else ever is.
+  claim (week_file.write called) == (file is not none and app.week != old app.week)
+  claim if week_file.write returned _ {
+    any week_file.write(path, written) returned _ { file == path and app.week == written }
+  }
+
+  // It counts as unsaved from a write that fails until one that succeeds.
+  claim if week_file.write called {
+    app.is_unsaved == (week_file.write failed)
+  } else {
+    app.week is none or app.is_unsaved == old app.is_unsaved
+  }
 
   fits = columns >= min_columns and rows >= min_rows
   week_before = app.week
