@@ -3,6 +3,9 @@ import io
 import json
 import ./week { Week }
 
+// A week takes under 400 bytes. A file that's named by mistake may not even fit in memory.
+const max_bytes = 1_000_000
+
 pub data NotAWeek { name: Text }
 
 pub NotAWeek is Shown {
@@ -32,7 +35,7 @@ pub fn open(file: Path, monday: u32) -> Week fails io.Error | NotAWeek {
     }
   }
 
-  contents = io.read(file) catch io.Error { reason: :missing, .. } {
+  contents = io.read(file, max_bytes) catch io.Error { reason: :missing, .. } {
     week = Week.new(monday)
     write(file, week)
     return week

@@ -93,6 +93,11 @@ test "a file that can't be read isn't taken for a missing one" {
   expect io.read("w") == good.bytes
 }
 
+test "a huge file is refused without being read whole" {
+  io.save("w", "x".repeat(max_bytes + 1))
+  expect open("w", 0) fails io.Error { reason: :too_large, .. }
+}
+
 test "a write that's cut short leaves the week as it was just before or just after" {
   before = weeks.after([(6, 17)])
   var after = copy before
