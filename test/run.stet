@@ -1,5 +1,6 @@
 // Types into the built program, PROGRAM, on a terminal of its own, and checks what it draws.
 import exec
+import io
 import net
 import tasks
 import extra/tui
@@ -16,8 +17,9 @@ fn wait_for(terminal: net.Conn, edit screen: tui.Pane, text: Str) {
   )
 }
 
-fn main() {
-  program = Env.get("PROGRAM") else panic("PROGRAM isn't set")
+fn program() -> Setting { Env.get("PROGRAM") else panic("PROGRAM isn't set") }
+
+fn start(command: Command) -> exec.Child {
   options = exec.Start {
     input: :terminal,
     output: :terminal,
@@ -26,7 +28,12 @@ fn main() {
     input_permit: exec.any_input(),
   }
 
-  :started(child) = exec.start("{program} --seed 2", options) else panic("it didn't start")
+  :started(child) = exec.start(command, options) else panic("it didn't start")
+  child
+}
+
+fn play_a_day() {
+  child = start("{program()} --seed 2")
   terminal = Exec.stream(child, :input) else panic("it has no terminal")
   var screen = tui.Pane.new(80, 24, 0)
   wait_for(terminal, edit screen, "KEEPER OF THE ROSE WINDOW")
@@ -52,4 +59,45 @@ fn main() {
   // Read to the end, since it can't end while the terminal's buffer is full.
   while tasks.limit_waits(10s, () => terminal.next()) is not none {}
   if not exec.wait_for_end(child) is :exited(0) { panic("it didn't end cleanly") }
+}
+
+// Monday ended with 6 holes and 17 saves.
+fn after_monday() -> Text {
+  whole = List.filled_by(19, pane => "{pane >= 6}").join(",")
+  `{"monday":1,"rows":[{"panes":13,"saves":17,"bought":0}],"in_hand":17,"best":0,"rose":{"whole":[`
+    + whole
+    + "]}}"
+}
+
+// Starts on the week in saves/w, takes some steps at the week's view, and kills the program.
+fn at_week<E>(steps: fn(net.Conn, edit tui.Pane) fails E) {
+  child = start("{program()} --week saves/w")
+  terminal = Exec.stream(child, :input) else panic("it has no terminal")
+  var screen = tui.Pane.new(80, 24, 0)
+  wait_for(terminal, edit screen, "KEEPER OF THE ROSE WINDOW")
+  terminal.add("\r".bytes)
+  steps(terminal, edit screen)
+  _ = exec.stop(child, :kill, 10s)
+}
+
+// The program may edit only the file that it's given, even once that file's folder is a new one.
+fn keep_a_week() {
+  io.make_folders("saves")
+  io.save("saves/w", after_monday())
+  at_week((terminal, edit screen) => {
+    wait_for(terminal, edit screen, "13 of 19")
+    io.remove_tree("saves")
+    terminal.add("g".bytes)
+    wait_for(terminal, edit screen, "Not saved")
+    io.make_folders("saves")
+    terminal.add("g".bytes)
+    wait_for(terminal, edit screen, "15 of 19")
+  })
+
+  at_week((terminal, edit screen) => wait_for(terminal, edit screen, "15 of 19"))
+}
+
+fn main() {
+  play_a_day()
+  keep_a_week()
 }
