@@ -7,6 +7,7 @@ kicks, which takes under three minutes.
     stet build
     tmp/main              # a day chosen at random
     tmp/main --seed 7     # day 7, which always has the same kicks
+    tmp/main --week FILE  # one window from Monday to Friday, kept in FILE
 
 It needs a UTF-8 terminal of at least 72 by 22, and looks best on a larger one with 24-bit color.
 With fewer than 256 colors, or with NO_COLOR, it's drawn in characters.
@@ -25,14 +26,38 @@ With fewer than 256 colors, or with NO_COLOR, it's drawn in characters.
 | Ctrl-C | Quit at once, from anywhere |
 
 The day stands still while you're asked, and no other key answers, not even a second Q. Q quits at
-once from the opening and final views, and while the terminal is too small.
+once from the opening, final and week's views, and while the terminal is too small.
 
 A ball shrinks as it flies in. Its **shadow** shows its true place against the wall, and the two meet
 as it arrives, so get to where the shadow is going, and press just before then. A mark beside the
 ball (`«` `<` `v` `>` `»`) shows which way its spin is bending it. Marta and Yusuf curl their shots,
 Odile dips hers, Big Tom blasts his, and Pip plays them off the far buttress.
 
+The shadow of a ball that's coming in has a bright rim, which a hole doesn't. In characters it's `%`.
+
 Many shots would hit only stone, or a pane that's already gone. Stopping one of those earns nothing.
+
+## A school week
+
+With `--week FILE` you keep one window from Monday to Friday. Monday is `--seed`'s day or a random
+one, and each later day has the next number. A day's saves go into your hand, and in the evening the
+glazier sets up to 4 panes, for 3 saves each. Between the days you see the week's view:
+
+| Key | |
+|-|-|
+| ← → or A D | Move the marker, `[X]`, to another hole |
+| G | Buy a pane for the marked hole |
+| Enter | Begin the next day |
+| B | Begin a new week, once this one is over |
+| Q | Quit |
+
+The week is over after Friday, or when a day ends with no pane and fewer than 3 saves in hand. Your
+result is the panes that are left, and FILE keeps the best one.
+
+FILE is written, as JSON, when a week begins, when a day ends and after each purchase. Run the same
+command to carry on. A day that you leave unfinished is played again from its start. If FILE can't be
+used, the program says why, leaves it alone and exits with status 1. If a later write fails, the final
+and week's views say "Not saved" until one succeeds.
 
 ## What's proved
 
@@ -50,19 +75,36 @@ Many shots would hit only stone, or a pane that's already gone. Stopping one of 
 - A shot counts as a save exactly when the untouched ball would have reached a pane that was still
   whole, and the real ball has ended without breaking one. A ball that you didn't touch never counts.
   A verdict never changes, and the total of saves counts each once.
-- Each missing pane was broken by exactly one ball, which reached the wall at that pane. It stays
-  broken, and the total of panes is 19 less the balls that broke one.
+- Each pane that's lost in a day was broken by exactly one ball, which reached the wall at that pane.
+  No hole is filled during a day, and the total of panes is the morning's less the balls that broke
+  one.
 - No key throws a day away or ends it, apart from Y at the question, Q while the terminal is too
   small, and Ctrl-C. Only Q brings up the question.
 - Being asked costs you nothing. From Q until you play on, no key or tick changes the balls, the
   panes or the keeper.
 - The final view comes only when every ball has been kicked and has finished, and only R and Enter
-  start a new day from there.
+  leave it. In a week, only Enter does, and it leads to the week's view.
 - During play, a pause and the final view, any glass that's painted is painted from the day's own
-  window.
+  window, and in the week's view from the week's.
 - You never leave the scaffolding, or lie down between its planks.
 - The commentary picks nothing else over fresh news of a broken pane, and never picks "Well left"
   over fresh news of a ball that you touched.
+
+And in a week:
+
+- Your saves in hand are always the week's saves less 3 for each pane bought, and never below 0.
+  That holds of any week that's accepted from a file, too.
+- Only G fills a hole, and only the marked one. In a week's view that you can see, it does so exactly
+  when the week isn't over, there's a hole, you have 3 saves, and fewer than 4 were set that evening.
+- Each day has the next number, and begins with the window as the evening left it. It changes nothing
+  in the week until it ends, and then adds one row, with its own panes and saves.
+- The week is over exactly after Friday, or with no pane and fewer than 3 saves in hand. The best
+  result is then at least this one. Only then does B begin a new week, which keeps the best.
+- Whenever a key or a tick changes the week, a write is tried, and at no other time during a run. One
+  that succeeds has the week as it then is. The week counts as unsaved from a write that fails until
+  one that succeeds.
+- If the bytes that are read from FILE are those that were written, the run begins with just that
+  week. A file that could be read isn't written as it's opened.
 
 The proofs stop at these, which are only tested:
 
@@ -73,7 +115,10 @@ The proofs stop at these, which are only tested:
 - **What reaches the screen.** That play and the final view show exactly the surviving panes is
   tested by reading them back from the screen, in pixels and in characters, at several sizes. The
   totals as printed, the balls and their shadows are tested too, as is that no text covers the wall,
-  and that the question is on the screen when you're asked.
+  and that the question is on the screen when you're asked. So is all that the week's view shows, with
+  the order of the marker's holes, the reason that G gives, and "Not saved".
+- **The file itself:** that it's the one that `--week` names, that a write which is cut short leaves
+  the week before or after, and the message and exit status for one that can't be used.
 - What counts as news for the commentary, and how long it's fresh.
 - The choice of kicks, which key makes which move, that capitals count as small letters, the speed
   of the clock, and the terminal, including its size and Ctrl-C.
@@ -87,8 +132,10 @@ Indexes and arithmetic that aren't proved safe are checked at run time.
 | window, cathedral, flight | The panes, the stonework, and how a ball flies |
 | shot, yard | What comes of each kick, and who gets the credit |
 | keeper, children, game | The player, the day's kicks, and a tick of play |
+| week, week_file | The week, the glazier, and the file that keeps them |
 | app, news, view, main | The stages, the commentary, the keys and the terminal |
 | picture, camera, scenery, stained_glass, sprites, effects, scene, cards | The drawing |
 
-Two files only help the tests: players.tests has stand-ins for a person at the keys, and
-screens.tests reads the panes back from a screen.
+Three files only help the tests: players.tests has stand-ins for a person at the keys, screens.tests
+reads the panes back from a screen, and weeks.tests stages weeks. runs.tests runs several copies of
+the program on a simulated machine. saved/ records FILE's layout, and `stet accept` updates it.

@@ -43,7 +43,7 @@ fn run_on_screen(edit app: App, file: Path?) -> ui.Ending {
 fn main() -> u8 {
   claim never uses files except [week_file.open, week_file.write]
 
-  // Without --week no file is read. With it, play begins from the week that was in the file.
+  // Play begins from the week that was in the file. A run that keeps no week opens no file.
   claim before run_on_screen(start, kept_in) {
     if kept_in is some(path) {
       any week_file.open(from, _) returned week { from == path and start.week == week }
