@@ -1,7 +1,14 @@
 # Notes
 
 ## Open questions
-None.
+U is to take back "the last pane that I bought this week", but none of its cases plays a day between
+the purchase and U.
+- **Should U refund a pane that a ball has since broken?** It doesn't, because that pane would have
+  been free, against rule 9. U passes over it, to the last one that's still whole.
+- **Should U reach an earlier evening at all?** It does, as asked, if the pane is still whole. But the
+  pane then has to leave the Panes of the days that it stood through, as well as its evening's Bought.
+  Otherwise FILE's totals wouldn't add up, and it would be refused, against rule 11. If a finished
+  day's row should never change, beginning a day has to make purchases final, as quitting does.
 
 ## Rules that must always hold
 1. A ball never bends to beat me. Its flight follows from its kick, its spin and its bounces, and
@@ -17,9 +24,12 @@ None.
 8. Being asked costs me nothing: if I play on, the balls, the panes and the keeper are just as they
    were.
 9. Every new pane is paid for. My saves in hand are always this week's saves less 3 for each pane
-   bought, and never below 0, however I quit and come back.
+   bought, and never below 0, however I quit and come back. A pane that I take back no longer counts
+   as bought, and one that has broken can't be taken back.
 10. Within a week, a hole is filled only when I buy its pane, and never during a day.
 11. Coming back gives me just the week that was last written, hole for hole.
+12. A purchase, and then U straight after it, leave the week just as it was before the purchase.
+13. One press of U takes back one pane at most.
 
 ## Other rules
 - A punch that comes back and breaks any pane is no save, so a punch is credited only once the ball
@@ -76,14 +86,20 @@ None.
   the inner ring and then the outer, each clockwise from 12 o'clock, and wraps round. After a
   purchase it moves to the next hole.
 - When G can't buy, the view gives the first of "No holes", "No more tonight" and "Not enough saves"
-  that applies. The words stay until I move the marker or begin a day.
+  that applies. The words stay until I move the marker, press U or begin a day.
+- In the week's view, U takes back the last pane that I bought this week and that hasn't broken. Its
+  place is a hole again, with the marker on it, and its 3 saves come back. It no longer counts in the
+  table, or toward the four of the evening when it was set. Quitting makes my purchases final.
+- With no such pane, U says "Nothing to take back", where G's reasons go. The words stay until I move
+  the marker, press G or begin a day.
 - The week is over after Friday, or when a day ends with no pane and fewer than 3 saves in hand. Its
-  result is the panes that are left. G and Enter then do nothing, though the marker still moves. B,
-  only there, sets up a new week from the number after the last day played, and keeps the best result.
+  result is the panes that are left. G, U and Enter then do nothing and aren't offered, though the
+  marker still moves. B, only there, sets up a new week from the number after the last day played, and
+  keeps the best result.
 - While the terminal is too small to show the week's view, only Q and Ctrl-C work there.
-- FILE is written when a week begins, the moment a day ends and after each purchase, and at no other
-  time. A write is all or nothing. An unfinished day counts for nothing. If FILE exists, `--seed` is
-  ignored.
+- FILE is written when a week begins, the moment a day ends and after each pane that's bought or
+  taken back, and at no other time. A write is all or nothing. An unfinished day counts for nothing.
+  If FILE exists, `--seed` is ignored.
 - If FILE can't be read or created, or doesn't hold a complete week whose totals add up, it's named
   on standard error and left untouched, and the exit status is 1. That includes a week that breaks
   the rules above, such as one with a pane that was bought before it could be paid for.
