@@ -15,8 +15,12 @@ pub type Saves = Int where 0 <= it <= children.kicks_per_day
 pub type Bought = Int where 0 <= it <= panes_per_evening
 
 // A finished day. `panes` is how many survived it, and `bought` how many were set that evening.
+// Neither counts a pane that has been taken back.
 pub data Row { panes: Panes, saves: Saves, bought: Bought }
 pub type Rows = List<Row> where it.size <= 5
+
+// `evening` is the index of the row that counts the pane as bought.
+pub data Purchase { pane: Pane, evening: Size }
 
 pub table Refusal  | message: Str {
   no_holes         | "No holes"
@@ -114,6 +118,16 @@ pub fn Week.buy(edit self, hole: Pane) {
   @rows[@rows.size - 1].bought += 1
   @rose.glaze(hole)
   @in_hand -= pane_price
+}
+
+// The purchase has to be one of this week's, whose pane has been whole ever since.
+pub fn Week.take_back(edit self, purchase: Purchase) {
+  proved require not @is_over() and @rose.is_whole(purchase.pane)
+
+  @rows[purchase.evening].bought -= 1
+  for later in purchase.evening + 1..@rows.size { @rows[later].panes -= 1 }
+  @rose.unglaze(purchase.pane)
+  @in_hand += pane_price
 }
 
 pub fn Week.following(self) -> Week {

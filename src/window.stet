@@ -115,6 +115,12 @@ pub fn Window.glaze(edit self, hole: Pane) {
   @whole[hole] = true
 }
 
+pub fn Window.unglaze(edit self, pane: Pane) {
+  proved require @is_whole(pane)
+
+  @whole[pane] = false
+}
+
 // Returns the first hole after a pane, or before it if `step` is -1, wrapping round.
 pub fn Window.next_hole(self, from: Pane, step: Int) -> Pane? {
   require step == 1 or step == -1
