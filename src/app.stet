@@ -3,15 +3,16 @@ import ./children
 import ./game { Game }
 import ./keeper { Command, Side }
 import ./news { News }
-import ./week { Refusal, Week }
+import ./week { Purchase, Refusal, Week }
 import ./window { Pane }
 
 // `asking` is a pause in which the player is asked whether to leave the day unfinished.
 pub type Stage = opening | playing | paused | asking | final | week
 
 // `week` is none if each day has a window of its own. In the week's view, `marker` is the hole that
-// the glazier would fill, and `refusal` is why he has just declined to. `is_unsaved` is whether the
-// last write of the week failed.
+// the glazier would fill, and `refusal` is why he has just declined to set a pane or take one back.
+// `returnable` has the purchases of this week and this run whose panes are still there, oldest
+// first. `is_unsaved` is whether the last write of the week failed.
 pub type App {
   pub readonly seed: u32,
   pub readonly stage: Stage,
@@ -20,6 +21,7 @@ pub type App {
   pub readonly week: Week? = none,
   pub readonly marker: Pane? = none,
   pub readonly refusal: Refusal? = none,
+  pub readonly returnable: List<Purchase> = [],
   pub is_unsaved: Bool = false,
 }
   // The final view is never shown early, and nothing throws a day away before it.
@@ -98,6 +100,7 @@ pub fn App.new_week(edit self) {
   if @stage is :week and @week is some(week) and week.is_over() {
     @week = week.following()
     @marker = none
+    @returnable = []
   }
 }
 
@@ -115,7 +118,21 @@ pub fn App.buy(edit self) {
   @refusal = week.refusal()
   if @refusal is none and @marker is some(hole) {
     week.buy(hole)
+    @returnable.push(Purchase { pane: hole, evening: week.rows.size - 1 })
     @marker = week.rose.next_hole(hole, 1)
+  }
+}
+
+pub fn App.take_back(edit self) {
+  if @stage is not :week { return }
+  edit week = @week else panic("the week's view has a week")
+  if week.is_over() { return }
+  if @returnable.pop() is some(purchase) {
+    week.take_back(purchase)
+    @marker = purchase.pane
+    @refusal = none
+  } else {
+    @refusal = :nothing_to_take_back
   }
 }
 
@@ -153,4 +170,7 @@ pub fn App.advance(edit self) {
   if not @day.is_over() { return }
   @stage = :final
   if edit @week is some(week) { week.end_day(@day.yard.rose, @day.yard.count(:saved)) }
+
+  // A pane that has broken stays paid for.
+  @returnable.retain(purchase => @day.yard.rose.is_whole(purchase.pane))
 }

@@ -110,6 +110,7 @@ fn glaziers_offer(week: Week, marker: Pane?, refusal: Refusal?) -> Text {
 
     #← →    Mark another hole  (or A D)
     #G      Buy its pane, for {pane_price} saves
+    #U      Take back the last pane
     #Enter  Play {weekday(week.rows.size)}, day {week.next_day()}
     """
 }

@@ -34,6 +34,22 @@ test "a purchase that has been seen outlasts SIGKILL" with scenarios {
   })
 }
 
+test "a pane that's taken back stays so after SIGKILL, and the other purchases are final"
+    with scenarios {
+  scenarios.run(main.main, autostart: false, () => {
+    write_file("w", json.encode(weeks.after([(6, 17)])))
+    game = at_week()
+    press(game, "gg", "15 of 19")
+    press(game, "u", "14 of 19")
+    game.signal(:kill)
+    again = at_week()
+    press(again, "u", "Nothing to take back")
+    expect shows(again, "14 of 19") and shows(again, "Saves in hand       14")
+    left = json.decode_saved<week.Week>(read_file("w") else panic("it's gone"))
+    expect left.rose.is_whole(0) and left.rows == [week.Row { panes: 13, saves: 17, bought: 1 }]
+  })
+}
+
 test "two runs that buy at once leave the whole week of one of them" with scenarios {
   scenarios.run(main.main, autostart: false, () => {
     start = weeks.after([(6, 17)])

@@ -42,6 +42,7 @@ fn press_at_week(edit app: App, key: Key) {
     :left | :char('a') => app.move_marker(:left)
     :right | :char('d') => app.move_marker(:right)
     :char('g') => app.buy()
+    :char('u') => app.take_back()
     :char('b') => app.new_week()
     else => {}
   }
@@ -90,9 +91,9 @@ fn press(edit app: App, key: Key, fits: Bool) {
     app.stage == if fits and key is :enter and not was.is_over() { :playing } else { :week }
   }
 
-  // Only G and B change the week, and only at a week's view that can be seen. B needs it to be
+  // Only G, U and B change the week, and only at a week's view that can be seen. B needs it to be
   // over.
-  claim if not (old app.stage is :week and fits and key is :char('g' | 'b')) {
+  claim if not (old app.stage is :week and fits and key is :char('g' | 'u' | 'b')) {
     app.week == old app.week
   }
 
@@ -261,11 +262,12 @@ fn show_at_size(edit app: App, look: Look, file: Path?, columns: Size, rows: Siz
 // This runs again after every key or timer, so it changes the state only inside a handler. `file`
 // is where the week is kept.
 pub fn show(edit app: App, look: Look, file: Path? = none) {
-  // Only a key starts a new day or week, buys, asks, plays on or quits, or else the claims on
-  // `press` could be bypassed.
+  // Only a key starts a new day or week, buys, takes back, asks, plays on or quits, or else the
+  // claims on `press` could be bypassed.
   claim never uses App.new except [press]
   claim never uses App.new_week except [press]
   claim never uses App.buy except [press]
+  claim never uses App.take_back except [press]
   claim never uses App.ask except [press]
   claim never uses App.carry_on except [press]
   claim never uses ui.quit except [press]

@@ -688,3 +688,130 @@ test "whatever is pressed, and however I come back, each new pane costs 3 saves"
   expect player.panes_shown().has_all(first) and bought <= min(4, saves / 3)
   expect number_after("in hand", player.play("")) == saves - 3 * bought
 }
+
+// The holes are the center, the inner ones at 2 and 8 o'clock, and the outer ones at 2, 6 and 11.
+const six_holes: List<window.Pane> = [0, 2, 5, 9, 13, 18]
+
+fn monday_with_six_holes() -> Week {
+  var week = Week.new(1), rose = window.Window.new()
+  for hole in six_holes { _ = rose.strike(hole) }
+  week.end_day(rose, 17)
+  week
+}
+
+fn has_totals(screen: Str, panes: Int, in_hand: Int) -> Bool {
+  number_after("Panes now", screen) == panes and number_after("Saves in hand", screen) == in_hand
+}
+
+// On day 7, the player has saved 3 and kept 6 panes, and marked the outer hole at 6 o'clock.
+fn after_day_seven() -> Player {
+  var player = from_new_file(Week.new(7))
+  screen = player.play_day(:raise_hands)
+  expect has_totals(screen, 6, 3)
+  while player.marked() != 13 { _ = player.play(right) }
+  player
+}
+
+test "U takes back a pane, and the next day is played without it" {
+  var player = after_day_seven()
+  before = player.play("")
+  expect has_totals(player.play("g"), 7, 0)
+  screen = player.play("u")
+  expect screen == before and rows_on(screen) == [(6, 3, 0)] and player.marked() == 13
+  expect player.play("u").contains("Nothing to take back")
+
+  _ = player.play("\r")
+  expect number_after("Needless touches", player.finish_day(:raise_hands)) == 2
+  tuesday = player.play("\r")
+  expect rows_on(tuesday) == [(6, 3, 0), (3, 3, 0)] and has_totals(tuesday, 3, 6)
+  expect not tuesday.contains("Nothing to take back")
+}
+
+test "U frees one of the glazier's four, and each further U takes back the pane before" {
+  var player = at_week(monday_with_six_holes())
+  expect player.play("ggggg").contains("No more tonight")
+  var screen = player.play("u")
+  expect not screen.contains("No more tonight") and screen.contains("outer, at 2 o'clock")
+  expect has_totals(screen, 16, 8) and rows_on(screen) == [(13, 17, 3)] and player.marked() == 9
+
+  expect has_totals(player.play(right + "g"), 17, 5)
+  var shown = player.panes_shown()
+  for pane in [13, 5, 2, 0] {
+    screen = player.play("u")
+    expect shown.swap_remove(pane) and player.panes_shown() == shown and player.marked() == pane
+  }
+
+  expect has_totals(screen, 13, 17) and rows_on(screen) == [(13, 17, 0)]
+}
+
+test "a capital U opens the only hole again, and marks it" {
+  var player = at_week(weeks.after([(1, 20)]))
+  expect player.play("gg").contains("No holes") and player.marked() is none
+  screen = player.play("U")
+  expect has_totals(screen, 18, 20) and player.marked() == 0 and not screen.contains("No holes")
+}
+
+test "taking back the only pane doesn't end the week" {
+  var player = at_week(weeks.after([(5, 1), (9, 1), (19, 1)]))
+  screen = player.play("gu")
+  expect has_totals(screen, 0, 3) and screen.contains("Play Thursday")
+  expect has_totals(player.play("g"), 1, 0)
+}
+
+test "with nothing to take back U says so, until the marker moves, G is pressed or a day begins" {
+  expect at_week(Week.new(1)).play("u").contains("Nothing to take back")
+  var player = at_week(weeks.after([(6, each(2, 17))]))
+  (marked, week) = (player.marked(), player.app.week)
+  expect player.play("ubxu", 3).contains("Nothing to take back")
+  expect player.app.week == week and player.marked() == marked
+  expect not player.play(each(left, right, "g")).contains("Nothing to take back")
+}
+
+test "a pane that's taken back is written, or else the view says that it isn't" {
+  var player = from_new_file(monday_with_six_holes())
+  _ = player.play("gu")
+  expect week_file.open("saves/w", 99) == monday_with_six_holes()
+  _ = player.play("g")
+  io.remove_tree("saves")
+  screen = player.play("uu")
+  expect has_totals(screen, 13, 17)
+  for text in [
+    "Nothing to take back",
+    "Not saved",
+    "← →    Mark another hole  (or A D)",
+    "G      Buy its pane, for 3 saves",
+    "U      Take back the last pane",
+    "Enter  Play Tuesday, day 2",
+    "Q      Quit",
+  ] {
+    expect screen.contains(text)
+  }
+
+  io.make_folders("saves")
+  expect player.play("u") == screen and not io.exists("saves/w")
+  mended = player.play("g")
+  expect not mended.contains("Nothing to take back") and not mended.contains("Not saved")
+  expect rows_on(from_file().play("")) == [(13, 17, 1)]
+}
+
+fn Player.ignores_u(edit self) -> Bool {
+  (screen, app) = (@play(""), @app)
+  @play("uU") == screen and @app == app
+}
+
+test "U does nothing in any other view, or while the terminal is too small" {
+  var player = Player { ..Player.new(72, 22), app: App.for_week(monday_with_six_holes()) }
+  expect player.ignores_u()
+  bought = player.play("\rg")
+  player.session.resize((71, 22))
+  expect player.ignores_u()
+  player.session.resize((72, 22))
+  expect player.play("") == bought and has_totals(bought, 14, 14)
+
+  for (key, stage) in [("\r", app.Stage.playing), ("p", :paused), ("q", :asking), ("n", :playing)] {
+    _ = player.play(key)
+    expect player.app.stage == stage and player.ignores_u()
+  }
+
+  expect player.finish_day().contains("EVENSONG") and player.ignores_u()
+}

@@ -22,10 +22,11 @@ pub type Rows = List<Row> where it.size <= 5
 // `evening` is the index of the row that counts the pane as bought.
 pub data Purchase { pane: Pane, evening: Size }
 
-pub table Refusal  | message: Str {
-  no_holes         | "No holes"
-  no_more_tonight  | "No more tonight"
-  not_enough_saves | "Not enough saves"
+pub table Refusal      | message: Str {
+  no_holes             | "No holes"
+  no_more_tonight      | "No more tonight"
+  not_enough_saves     | "Not enough saves"
+  nothing_to_take_back | "Nothing to take back"
 }
 
 // `monday` is the number of the week's first day, and `best` is the best result of this week, if
