@@ -25,14 +25,17 @@ fn middle_of(pane: Pane) -> Point {
   window.center + vec2((tau * turn).sin(), (tau * turn).cos()) * distance
 }
 
-// A finished day on which a ball was kicked at each of these panes, with the keeper out of the way.
-pub fn day_with_broken(panes: [Pane]) -> Game {
-  var day = Game.new(panes.map(pane => {
+pub fn kicks_at(panes: [Pane]) -> List<Kick> {
+  panes.map(pane => {
     position = vectors.Vec3.of(middle_of(pane), 0.1)
     ball = Ball { position, velocity: vec3(0.0, 0.0, -6.0), spin: vec3(0.0, 0.0, 0.0) }
     Kick { tick: 1, period: :lunch, child: :marta, ball }
-  }))
+  })
+}
 
+// A finished day on which a ball was kicked at each of these panes, with the keeper out of the way.
+pub fn day_with_broken(panes: [Pane]) -> Game {
+  var day = Game.new(kicks_at(panes))
   while day.tick < 30 or not day.is_over() {
     for command in out_of_the_way { day.obey(command) }
     day.advance()

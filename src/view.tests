@@ -815,3 +815,27 @@ test "U does nothing in any other view, or while the terminal is too small" {
 
   expect player.finish_day().contains("EVENSONG") and player.ignores_u()
 }
+
+test "a pane that has broken isn't refunded, even once its hole has been filled again" {
+  var player = after_day_seven()
+  _ = player.play("g")
+  _ = player.play_day(:raise_hands)
+  expect not player.panes_shown().has(13)
+  while player.marked() != 13 { _ = player.play(right) }
+  screen = player.play(each("u", "guu"))
+  expect screen.contains("Nothing to take back") and has_totals(screen, 3, 4)
+  expect rows_on(screen) == [(6, 3, 1), (3, 4, 0)]
+}
+
+test "once the week is over U does nothing and isn't offered, and it can't reach the week before" {
+  // On Friday, nobody kicks at the outer pane at 12 o'clock.
+  var week = Week.new(8)
+  for _ in 0..4 { week.end_day(weeks.with_holes(8), 1) }
+  var player = at_week(week)
+  _ = player.play(left + "g")
+  friday = player.play_day()
+  expect friday.contains("The week is over") and player.panes_shown().has(7)
+  expect not friday.contains("Take back") and player.ignores_u()
+  screen = player.play("bu")
+  expect screen.contains("Nothing to take back") and has_totals(screen, 19, 0)
+}

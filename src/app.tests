@@ -1,0 +1,117 @@
+import json
+import ./screens
+import ./weeks
+
+fn App.this_week(self) -> Week { @week else panic("it has no week") }
+
+// Plays a short day, in which a ball hits each of these panes, and comes back to the week's view.
+fn App.lose(edit self, panes: [Pane]) {
+  @carry_on()
+  @day = Game.new(screens.kicks_at(panes), @this_week().rose)
+  while @stage is :playing { @advance() }
+  @carry_on()
+}
+
+fn at_week(week: Week) -> App {
+  var app = App.for_week(week)
+  app.carry_on()
+  app
+}
+
+fn App.rows(self) -> List<(Int, Int, Int)> {
+  @this_week().rows.map(row => (Int(row.panes), Int(row.saves), Int(row.bought)))
+}
+
+test "U goes back through earlier evenings, and passes over a pane that has broken" {
+  var app = at_week(weeks.after([(6, 17)]))
+  for _ in 0..2 { app.buy() }
+  app.lose([1, 18])
+  app.move_marker(:right)
+  app.buy()
+  expect app.rows() == [(13, 17, 2), (13, 0, 1)]
+  app.take_back()
+  expect app.marker == 2 and app.rows() == [(13, 17, 2), (13, 0, 0)]
+  app.take_back()
+  expect app.marker == 0 and app.rows() == [(13, 17, 1), (12, 0, 0)]
+  app.take_back()
+  expect app.refusal == :nothing_to_take_back and app.this_week().in_hand == 14
+}
+
+// A slow model: the story of a week, from which U strikes out a purchase as if it had never been
+// made.
+type Event = bought(Pane) | hit(List<Pane>) | came_back
+
+fn retold(start: Week, story: [Event]) -> Week {
+  var week = copy start
+  for event in story {
+    match event {
+      :bought(pane) => week.buy(pane)
+      :hit(panes) => {
+        var rose = copy week.rose
+        for pane in panes { _ = rose.strike(pane) }
+        week.end_day(rose, 0)
+      }
+      :came_back => {}
+    }
+  }
+
+  week
+}
+
+// Returns where the story has its last purchase that no ball or quitting has made final.
+fn last_to_take_back(story: [Event]) -> Size? {
+  for at, event in reverse story {
+    :bought(pane) = event else continue
+    is_final = story[at..].any(later => {
+      later is :came_back or (later is :hit(panes) and panes.has(pane))
+    })
+
+    if not is_final { return at }
+  }
+
+  none
+}
+
+// These are arrays, since generated lists are seldom long enough to take a pane back a day later.
+type Step = buy | take_back | move
+data Evening { steps: [Step; 8], hit_next_day: [Pane; 4] }
+
+test "after any steps, the week is as if the panes that were taken back had never been bought" (
+  saves: week.Saves,
+  evenings: [Evening; 4],
+  quits_after: week.Bought,
+) {
+  start = weeks.after([(each(6, 19), max(saves, 3))])
+  var app = at_week(start), story = List<Event>()
+  for index, evening in evenings {
+    if app.this_week().is_over() { break }
+    for step in evening.steps {
+      match step {
+        :buy => {
+          marked = app.marker
+          app.buy()
+          if app.refusal is none and marked is some(hole) { story.push(:bought(hole)) }
+        }
+        :take_back => {
+          app.take_back()
+          if last_to_take_back(story) is some(at) {
+            expect story.remove(at) is :bought(pane) and app.marker == pane and app.refusal is none
+          } else {
+            expect app.refusal == :nothing_to_take_back
+          }
+        }
+        :move => app.move_marker(:left)
+      }
+
+      expect app.week == retold(start, story)
+      expect json.decode_saved<Week>(json.encode(app.this_week())) == app.week
+    }
+
+    app.lose(evening.hit_next_day)
+    story.push(:hit(evening.hit_next_day))
+    if index == quits_after {
+      app = at_week(app.this_week())
+      story.push(:came_back)
+    }
+  }
+}
