@@ -38,6 +38,12 @@ pub type App {
       none => week.rose.whole_count() == window.pane_count
     }
   }
+  // No pane can be refunded twice, or once it has broken.
+  claim every index, purchase in @returnable {
+    @week is some(week)
+      and week.rose.is_whole(purchase.pane)
+      and every earlier in 0..index { @returnable[earlier].pane != purchase.pane }
+  }
   // The day that's under way is the week's next, and began with the window as the evening left it.
   claim if @stage is :playing | :paused | :asking and @week is some(week) {
     not week.is_over() and @seed == week.next_day() and @day.yard.at_dawn == week.rose
@@ -57,7 +63,7 @@ pub fn App.new(seed: u32, stage: Stage = :opening) -> App {
 }
 
 pub fn App.for_week(week: Week) -> App {
-  claim result.week == week and result.stage is :opening
+  claim result.week == week and result.stage is :opening and result.returnable.is_empty()
 
   App { ..App.new(week.next_day()), week }
 }
@@ -162,6 +168,14 @@ pub fn App.advance(edit self) {
       and now.rose == @day.yard.rose
       and now.rows == was.rows + [week.Row { panes: now.rose.whole_count(), saves, bought: 0 }]
   }
+
+  // A purchase can be taken back until a day ends with its pane broken.
+  claim @returnable
+    == if old @stage is :playing and @stage is :final {
+      (old @returnable).filter(purchase => @day.yard.rose.is_whole(purchase.pane))
+    } else {
+      old @returnable
+    }
 
   if @stage is not :playing { return }
   before = @day

@@ -113,6 +113,38 @@ fn press(edit app: App, key: Key, fits: Bool) {
     }
   }
 
+  // U takes back the last returnable pane alone, for 3 saves, and marks its hole.
+  claim if old app.stage is :week and fits and key is :char('u') and old app.week is some(was) {
+    if not was.is_over() and (old app.returnable).last() is some(last) {
+      app.marker == last.pane
+        and app.week is some(now)
+        and now.in_hand == was.in_hand + 3
+        and now.rows[last.evening].bought == was.rows[last.evening].bought - 1
+        and now.rose.whole_count() == was.rose.whole_count() - 1
+        and every pane in 0..19 {
+          now.rose.is_whole(pane) == (was.rose.is_whole(pane) and pane != last.pane)
+        }
+    } else {
+      app.week == was and app.marker == old app.marker
+    }
+  }
+
+  // A pane becomes returnable when it's bought. No key ends that but its own U, or a new week's B.
+  claim if app.week == old app.week {
+    app.returnable == old app.returnable
+  } else if key is :char('g') {
+    old app.marker is some(hole)
+      and app.week is some(now)
+      and app.returnable.last() is some(last)
+      and last.pane == hole
+      and last.evening == now.rows.size - 1
+      and app.returnable == old app.returnable + [last]
+  } else if key is :char('u') {
+    (old app.returnable).last() is some(last) and app.returnable + [last] == old app.returnable
+  } else {
+    app.returnable.is_empty()
+  }
+
   if command_for(key) is some(command) { app.obey(command) }
   match key {
     :char('q') if not fits or app.stage is :opening | :final | :week => ui.quit()
@@ -124,6 +156,17 @@ fn press(edit app: App, key: Key, fits: Bool) {
     :char('r') => app.replay()
     else => {}
   }
+}
+
+// This is never run. It proves that a purchase, and then U straight after it, leave the week just
+// as it was.
+pub fn is_purchase_undone(take app: App) -> Bool {
+  claim result
+
+  before = app.week
+  press(edit app, :char('g'), fits: true)
+  if app.week != before { press(edit app, :char('u'), fits: true) }
+  app.week == before
 }
 
 fn put_centered(edit frame: Frame, row: Int, text: Str, style: Style) {

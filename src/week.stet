@@ -124,6 +124,20 @@ pub fn Week.buy(edit self, hole: Pane) {
 // The purchase has to be one of this week's, whose pane has been whole ever since.
 pub fn Week.take_back(edit self, purchase: Purchase) {
   proved require not @is_over() and @rose.is_whole(purchase.pane)
+  claim @in_hand == old @in_hand + 3 and @monday == old @monday and @best == old @best
+  claim not @is_over()
+  claim every pane in 0..pane_count {
+    @rose.is_whole(pane) == ((old @rose).is_whole(pane) and pane != purchase.pane)
+  }
+
+  // It leaves its evening's row, and the panes of each later day.
+  claim @rows.size == (old @rows).size
+  claim every index, was in old @rows {
+    now = @rows[index]
+    now.saves == was.saves
+      and now.bought == was.bought - (if index == purchase.evening { 1 } else { 0 })
+      and now.panes == was.panes - if index > purchase.evening { 1 } else { 0 }
+  }
 
   @rows[purchase.evening].bought -= 1
   for later in purchase.evening + 1..@rows.size { @rows[later].panes -= 1 }

@@ -117,6 +117,10 @@ pub fn Window.glaze(edit self, hole: Pane) {
 
 pub fn Window.unglaze(edit self, pane: Pane) {
   proved require @is_whole(pane)
+  claim @whole_count() == (old self).whole_count() - 1
+  claim every other in 0..pane_count {
+    @is_whole(other) == ((old self).is_whole(other) and other != pane)
+  }
 
   @whole[pane] = false
 }
