@@ -97,7 +97,24 @@ fn keep_a_week() {
   at_week((terminal, edit screen) => wait_for(terminal, edit screen, "15 of 19"))
 }
 
+fn take_back_a_pane() {
+  io.save("saves/w", after_monday())
+  at_week((terminal, edit screen) => {
+    for (keys, text) in [("gg", "15 of 19"), ("u", "14 of 19")] {
+      terminal.add(keys.bytes)
+      wait_for(terminal, edit screen, text)
+    }
+  })
+
+  // The pane that was kept is now final.
+  at_week((terminal, edit screen) => {
+    terminal.add("u".bytes)
+    for text in ["Nothing to take back", "14 of 19"] { wait_for(terminal, edit screen, text) }
+  })
+}
+
 fn main() {
   play_a_day()
   keep_a_week()
+  take_back_a_pane()
 }
