@@ -47,17 +47,22 @@ glazier sets up to 4 panes, for 3 saves each. Between the days you see the week'
 |-|-|
 | ← → or A D | Move the marker, `[X]`, to another hole |
 | G | Buy a pane for the marked hole |
+| U | Take back the last pane that you bought, and get its 3 saves back |
 | Enter | Begin the next day |
 | B | Begin a new week, once this one is over |
 | Q | Quit |
 
+Each further U takes back the pane before, as far as the start of the week, but passes over any that
+a ball has broken. The table then reads as if you'd never had that pane, in Bought and in the Panes of
+any day since. Quitting makes your purchases final, and so does the end of the week.
+
 The week is over after Friday, or when a day ends with no pane and fewer than 3 saves in hand. Your
 result is the panes that are left, and FILE keeps the best one.
 
-FILE is written, as JSON, when a week begins, when a day ends and after each purchase. Run the same
-command to carry on. A day that you leave unfinished is played again from its start. If FILE can't be
-used, the program says why, leaves it alone and exits with status 1. If a later write fails, the final
-and week's views say "Not saved" until one succeeds.
+FILE is written, as JSON, when a week begins, when a day ends and after each pane that's bought or
+taken back. Run the same command to carry on. A day that you leave unfinished is played again from its
+start. If FILE can't be used, the program says why, leaves it alone and exits with status 1. If a later
+write fails, the final and week's views say "Not saved" until one succeeds.
 
 ## What's proved
 
@@ -96,6 +101,11 @@ And in a week:
   That holds of any week that's accepted from a file, too.
 - Only G fills a hole, and only the marked one. In a week's view that you can see, it does so exactly
   when the week isn't over, there's a hole, you have 3 saves, and fewer than 4 were set that evening.
+- A purchase, and then U straight after it, leave the week just as it was before the purchase.
+- One U takes back one pane at most. In a week's view that you can see, until the week is over, that's
+  the last one bought in this run and week that has neither broken nor been taken back. U marks its
+  hole, gives back 3 saves and lowers its evening's Bought by one. Otherwise U leaves the week alone.
+- No pane is refunded twice, or once it has broken.
 - Each day has the next number, and begins with the window as the evening left it. It changes nothing
   in the week until it ends, and then adds one row, with its own panes and saves.
 - The week is over exactly after Friday, or with no pane and fewer than 3 saves in hand. The best
@@ -116,7 +126,9 @@ The proofs stop at these, which are only tested:
   tested by reading them back from the screen, in pixels and in characters, at several sizes. The
   totals as printed, the balls and their shadows are tested too, as is that no text covers the wall,
   and that the question is on the screen when you're asked. So is all that the week's view shows, with
-  the order of the marker's holes, the reason that G gives, and "Not saved".
+  the order of the marker's holes, the reasons that G and U give, and "Not saved".
+- That a new run has nothing to take back, and that U never takes a number in the table below 0, which
+  is checked at run time too. Weeks with U in them are compared with a slow model.
 - **The file itself:** that it's the one that `--week` names, that a write which is cut short leaves
   the week before or after, and the message and exit status for one that can't be used.
 - What counts as news for the commentary, and how long it's fresh.
