@@ -68,8 +68,8 @@ write fails, the final and week's views say "Not saved" until one succeeds.
 
 - A ball is always where its planned kick, or your last punch, would put it. No key changes a kick,
   and the next ball is kicked when it's due, wherever you are.
-- In each tick you stop the first ball that's in your reach, if you're catching, punching or diving.
-  That may be one that you've punched before. Every other ball just flies on.
+- While you're catching, punching or diving, you stop a ball that's in your reach, even one that
+  you've punched before. Of two, you stop the one that was kicked first. Every other ball flies on.
 - A ball that comes to the wall hits whatever pane is there, and no other.
 - A caught ball breaks nothing. It fills your hands for the whole of a hold, which no key shortens,
   and while you hold it you touch no other.
@@ -87,34 +87,36 @@ write fails, the final and week's views say "Not saved" until one succeeds.
   small, and Ctrl-C. Only Q brings up the question.
 - Being asked costs you nothing. From Q until you play on, no key or tick changes the balls, the
   panes or the keeper.
-- The final view comes only when every ball has been kicked and has finished, and only R and Enter
-  leave it. In a week, only Enter does, and it leads to the week's view.
-- During play, a pause and the final view, any glass that's painted is painted from the day's own
-  window, and in the week's view from the week's.
+- The final view comes only when every ball has been kicked and has finished. It stays until you
+  quit, or press R or Enter. In a week R does nothing there, and Enter leads to the week's view.
+- Play, a pause and the final view draw their glass from that day's window, and the week's view from
+  the week's. That it comes out right on the screen is only tested.
 - You never leave the scaffolding, or lie down between its planks.
-- The commentary picks nothing else over fresh news of a broken pane, and never picks "Well left"
-  over fresh news of a ball that you touched.
+- In the commentary, fresh news of a broken pane comes before anything else, and fresh news of a ball
+  that you touched comes before "Well left".
 
 And in a week:
 
 - Your saves in hand are always the week's saves less 3 for each pane bought, and never below 0.
   That holds of any week that's accepted from a file, too.
-- Only G fills a hole, and only the marked one. In a week's view that you can see, it does so exactly
-  when the week isn't over, there's a hole, you have 3 saves, and fewer than 4 were set that evening.
+- G, U and B work only in the week's view, and only while the terminal is large enough to show it.
+- Only G fills a hole, and only the marked one. It does so exactly when the week isn't over, there's
+  a hole, you have at least 3 saves, and fewer than 4 panes were set that evening.
 - A purchase, and then U straight after it, leave the week just as it was before the purchase.
-- One U takes back one pane at most. In a week's view that you can see, until the week is over, that's
-  the last one bought in this run and week that has neither broken nor been taken back. U marks its
-  hole, gives back 3 saves and lowers its evening's Bought by one. Otherwise U leaves the week alone.
+- One U takes back one pane at most. Of those that you've bought this week without quitting, it's the
+  last that's still there. U marks its hole, gives back 3 saves and lowers that evening's Bought by
+  one. With no such pane, or once the week is over, U leaves the week alone. That a new run starts with
+  nothing to take back is only tested.
 - No pane is refunded twice, or once it has broken.
 - Each day has the next number, and begins with the window as the evening left it. It changes nothing
   in the week until it ends, and then adds one row, with its own panes and saves.
 - The week is over exactly after Friday, or with no pane and fewer than 3 saves in hand. The best
   result is then at least this one. Only then does B begin a new week, which keeps the best.
-- Whenever a key or a tick changes the week, a write is tried, and at no other time during a run. One
-  that succeeds has the week as it then is. The week counts as unsaved from a write that fails until
-  one that succeeds.
-- If the bytes that are read from FILE are those that were written, the run begins with just that
-  week. A file that could be read isn't written as it's opened.
+- Once the game is on the screen, it tries to write the week whenever that changes, and at no other
+  time. A write that succeeds has the week as it then is. After one that fails, the week counts as
+  unsaved until one succeeds.
+- If FILE is as the game wrote it, coming back gives you just that week.
+- Starting the game never overwrites a FILE that it can read, whatever that holds.
 
 The proofs stop at these, which are only tested:
 
@@ -127,13 +129,16 @@ The proofs stop at these, which are only tested:
   totals as printed, the balls and their shadows are tested too, as is that no text covers the wall,
   and that the question is on the screen when you're asked. So is all that the week's view shows, with
   the order of the marker's holes, the reasons that G and U give, and "Not saved".
-- That a new run has nothing to take back, and that U never takes a number in the table below 0, which
-  is checked at run time too. Weeks with U in them are compared with a slow model.
-- **The file itself:** that it's the one that `--week` names, that a write which is cut short leaves
-  the week before or after, and the message and exit status for one that can't be used.
-- What counts as news for the commentary, and how long it's fresh.
-- The choice of kicks, which key makes which move, that capitals count as small letters, the speed
-  of the clock, and the terminal, including its size and Ctrl-C.
+- **The table after U:** that no number in it goes below 0, which is checked at run time too. Weeks
+  with U in them are compared with a slow model.
+- **The file itself:** that the game is given the file that `--week` names, without which it would
+  write nothing. Also that a missing FILE is created at the start, that one which can't be read is
+  left alone, that a write which is cut short leaves the week before or after, and the message and
+  exit status for a FILE that can't be used.
+- **The keys and the terminal:** that each press reaches the game, and just once, which key makes
+  which move, and that capitals count as small letters. Also the terminal's size, and Ctrl-C.
+- **The rest:** which kicks a day's number gives, the speed of the clock, what counts as news for the
+  commentary, and how long it's fresh.
 
 Indexes and arithmetic that aren't proved safe are checked at run time.
 
