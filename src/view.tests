@@ -689,16 +689,6 @@ test "whatever is pressed, and however I come back, each new pane costs 3 saves"
   expect number_after("in hand", player.play("")) == saves - 3 * bought
 }
 
-// The holes are the center, the inner ones at 2 and 8 o'clock, and the outer ones at 2, 6 and 11.
-const six_holes: List<window.Pane> = [0, 2, 5, 9, 13, 18]
-
-fn monday_with_six_holes() -> Week {
-  var week = Week.new(1), rose = window.Window.new()
-  for hole in six_holes { _ = rose.strike(hole) }
-  week.end_day(rose, 17)
-  week
-}
-
 fn has_totals(screen: Str, panes: Int, in_hand: Int) -> Bool {
   number_after("Panes now", screen) == panes and number_after("Saves in hand", screen) == in_hand
 }
@@ -728,7 +718,7 @@ test "U takes back a pane, and the next day is played without it" {
 }
 
 test "U frees one of the glazier's four, and each further U takes back the pane before" {
-  var player = at_week(monday_with_six_holes())
+  var player = at_week(weeks.usual_monday())
   expect player.play("ggggg").contains("No more tonight")
   var screen = player.play("u")
   expect not screen.contains("No more tonight") and screen.contains("outer, at 2 o'clock")
@@ -768,9 +758,9 @@ test "with nothing to take back U says so, until the marker moves, G is pressed 
 }
 
 test "a pane that's taken back is written, or else the view says that it isn't" {
-  var player = from_new_file(monday_with_six_holes())
+  var player = from_new_file(weeks.usual_monday())
   _ = player.play("gu")
-  expect week_file.open("saves/w", 99) == monday_with_six_holes()
+  expect week_file.open("saves/w", 99) == weeks.usual_monday()
   _ = player.play("g")
   io.remove_tree("saves")
   screen = player.play("uu")
@@ -781,7 +771,7 @@ test "a pane that's taken back is written, or else the view says that it isn't" 
     "← →    Mark another hole  (or A D)",
     "G      Buy its pane, for 3 saves",
     "U      Take back the last pane",
-    "Enter  Play Tuesday, day 2",
+    "Enter  Play Tuesday, day 8",
     "Q      Quit",
   ] {
     expect screen.contains(text)
@@ -800,7 +790,7 @@ fn Player.ignores_u(edit self) -> Bool {
 }
 
 test "U does nothing in any other view, or while the terminal is too small" {
-  var player = Player { ..Player.new(72, 22), app: App.for_week(monday_with_six_holes()) }
+  var player = Player { ..Player.new(72, 22), app: App.for_week(weeks.usual_monday()) }
   expect player.ignores_u()
   bought = player.play("\rg")
   player.session.resize((71, 22))
@@ -838,4 +828,27 @@ test "once the week is over U does nothing and isn't offered, and it can't reach
   expect not friday.contains("Take back") and player.ignores_u()
   screen = player.play("bu")
   expect screen.contains("Nothing to take back") and has_totals(screen, 19, 0)
+}
+
+test "beginning a day makes my purchases final, even those that stand all day" {
+  var player = at_week(weeks.usual_monday())
+  _ = player.play("gggg")
+  _ = player.play_day()
+  screen = player.play("u")
+  expect screen.contains("Nothing to take back") and has_totals(screen, 5, 5)
+  expect rows_on(screen) == [(13, 17, 4), (5, 0, 0)] and player.panes_shown().has(2)
+
+  expect has_totals(player.play("g"), 6, 2) and player.panes_shown().has(0)
+  expect has_totals(player.play("u"), 5, 5) and player.play("u") == screen
+}
+
+test "too many presses of U remove no pane that G can't put back tonight" {
+  var player = at_week(weeks.after_monday(9, [0, 1, 2, 3, 4, 5], 30))
+  _ = player.play("gggg")
+  _ = player.play_day(:raise_hands)
+  expect has_totals(player.play("gggg"), 7, 11)
+  mended = player.panes_shown()
+  screen = player.play("u".repeat(10))
+  expect has_totals(screen, 3, 23) and rows_on(screen) == [(13, 30, 4), (3, 5, 0)]
+  expect has_totals(player.play("gggg"), 7, 11) and player.panes_shown() == mended
 }

@@ -15,3 +15,14 @@ pub fn after(days: [(Int, Int)]) -> Week {
   for (holes, saves) in days { staged.end_day(with_holes(holes), saves) }
   staged
 }
+
+// A week whose Monday had this number, and ended with these holes and saves.
+pub fn after_monday(day: u32, holes: [window.Pane], saves: Int) -> Week {
+  var staged = Week.new(day), rose = Window.new()
+  for hole in holes { _ = rose.strike(hole) }
+  staged.end_day(rose, saves)
+  staged
+}
+
+// The holes are the center, the inner ones at 2 and 8 o'clock, and the outer ones at 2, 6 and 11.
+pub fn usual_monday() -> Week { after_monday(7, [0, 2, 5, 9, 13, 18], 17) }
