@@ -31,6 +31,10 @@ pub type App {
   }
   // A week is never dropped.
   claim every method { (@week is none) == (old @week is none) }
+  // Nothing rewrites a finished day, until a new week takes this one's place.
+  claim every method except [new_week] {
+    if old @week is some(was) { @week is some(now) and now.keeps_days_of(was) }
+  }
   // The week's view marks a hole if there is one.
   claim if @stage is :week {
     @week is some(week) and match @marker {

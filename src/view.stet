@@ -169,6 +169,16 @@ pub fn is_purchase_undone(take app: App) -> Bool {
   app.week == before
 }
 
+// Nor is this. It proves that G can always put back the pane that U has just taken.
+pub fn is_pane_put_back(take app: App) -> Bool {
+  claim result
+
+  before = app.week
+  press(edit app, :char('u'), fits: true)
+  if app.week != before { press(edit app, :char('g'), fits: true) }
+  app.week == before
+}
+
 fn put_centered(edit frame: Frame, row: Int, text: Str, style: Style) {
   frame.put((frame.columns - text.char_count()) / 2, row, text, style)
 }

@@ -151,3 +151,14 @@ pub fn Week.following(self) -> Week {
 
   Week.new(@next_day(), @best)
 }
+
+// Whether each day of `before` still has its panes and saves, and each evening that's over has its
+// purchases.
+pub spec fn Week.keeps_days_of(self, before: Week) -> Bool {
+  @rows.size >= before.rows.size and every index, was in before.rows {
+    now = @rows[index]
+    now.panes == was.panes
+      and now.saves == was.saves
+      and (now.bought == was.bought or index == @rows.size - 1)
+  }
+}
