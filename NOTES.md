@@ -1,14 +1,9 @@
 # Notes
 
 ## Open questions
-U is to take back "the last pane that I bought this week", but none of its cases plays a day between
-the purchase and U.
-- **Should U refund a pane that a ball has since broken?** It doesn't, because that pane would have
-  been free, against rule 9. U passes over it, to the last one that's still whole.
-- **Should U reach an earlier evening at all?** It does, as asked, if the pane is still whole. But the
-  pane then has to leave the Panes of the days that it stood through, as well as its evening's Bought.
-  Otherwise FILE's totals wouldn't add up, and it would be refused, against rule 11. If a finished
-  day's row should never change, beginning a day has to make purchases final, as quitting does.
+- **Does a day that I begin and then leave close the evening before it?** It doesn't. An unfinished
+  day counts for nothing, and FILE doesn't record that it began. So a new run is back at that evening,
+  where G can still add to its Bought, up to the 4. U can't take back what was bought before.
 
 ## Rules that must always hold
 1. A ball never bends to beat me. Its flight follows from its kick, its spin and its bounces, and
@@ -30,6 +25,8 @@ the purchase and U.
 11. Coming back gives me just the week that was last written, hole for hole.
 12. A purchase, and then U straight after it, leave the week just as it was before the purchase.
 13. One press of U takes back one pane at most.
+14. A finished day's Panes and Saves never change, nor does an evening's Bought once the next day has
+    begun.
 
 ## Other rules
 - A punch that comes back and breaks any pane is no save, so a punch is credited only once the ball
@@ -87,9 +84,9 @@ the purchase and U.
   purchase it moves to the next hole.
 - When G can't buy, the view gives the first of "No holes", "No more tonight" and "Not enough saves"
   that applies. The words stay until I move the marker, press U or begin a day.
-- In the week's view, U takes back the last pane that I bought this week and that hasn't broken. Its
-  place is a hole again, with the marker on it, and its 3 saves come back. It no longer counts in the
-  table, or toward the four of the evening when it was set. Quitting makes my purchases final.
+- In the week's view, U takes back the last pane that I bought this evening. Its place is a hole
+  again, with the marker on it, and its 3 saves come back. It no longer counts in Bought, or toward
+  tonight's four. Beginning a day makes my purchases final, and so does quitting.
 - With no such pane, U says "Nothing to take back", where G's reasons go. The words stay until I move
   the marker, press G or begin a day.
 - The week is over after Friday, or when a day ends with no pane and fewer than 3 saves in hand. Its

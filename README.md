@@ -47,14 +47,13 @@ glazier sets up to 4 panes, for 3 saves each. Between the days you see the week'
 |-|-|
 | ← → or A D | Move the marker, `[X]`, to another hole |
 | G | Buy a pane for the marked hole |
-| U | Take back the last pane that you bought, and get its 3 saves back |
+| U | Take back the last pane that you bought tonight, and get its 3 saves back |
 | Enter | Begin the next day |
 | B | Begin a new week, once this one is over |
 | Q | Quit |
 
-Each further U takes back the pane before, as far as the start of the week, but passes over any that
-a ball has broken. The table then reads as if you'd never had that pane, in Bought and in the Panes of
-any day since. Quitting makes your purchases final, and so does the end of the week.
+Each further U takes back the pane before, as far as the start of the evening. Beginning a day makes
+your purchases final, and so does quitting.
 
 The week is over after Friday, or when a day ends with no pane and fewer than 3 saves in hand. Your
 result is the panes that are left, and FILE keeps the best one.
@@ -103,11 +102,13 @@ And in a week:
 - Only G fills a hole, and only the marked one. It does so exactly when the week isn't over, there's
   a hole, you have at least 3 saves, and fewer than 4 panes were set that evening.
 - A purchase, and then U straight after it, leave the week just as it was before the purchase.
-- One U takes back one pane at most. Of those that you've bought this week without quitting, it's the
-  last that's still there. U marks its hole, gives back 3 saves and lowers that evening's Bought by
-  one. With no such pane, or once the week is over, U leaves the week alone. That a new run starts with
-  nothing to take back is only tested.
-- No pane is refunded twice, or once it has broken.
+- One U takes back one pane at most. Of those that you've bought this evening without quitting, it's
+  the last that's still there. U marks its hole, gives back 3 saves and lowers tonight's Bought by one,
+  and G straight after it puts the week back as it was. With no such pane, U leaves the week alone.
+  That a new run starts with nothing to take back is only tested.
+- No pane is refunded twice, or once the next day has begun.
+- A finished day's Panes and Saves never change. Nor does an evening's Bought once the next day has
+  begun, unless you leave that day unfinished, which puts you back at the evening.
 - Each day has the next number, and begins with the window as the evening left it. It changes nothing
   in the week until it ends, and then adds one row, with its own panes and saves.
 - The week is over exactly after Friday, or with no pane and fewer than 3 saves in hand. The best
@@ -129,8 +130,7 @@ The proofs stop at these, which are only tested:
   totals as printed, the balls and their shadows are tested too, as is that no text covers the wall,
   and that the question is on the screen when you're asked. So is all that the week's view shows, with
   the order of the marker's holes, the reasons that G and U give, and "Not saved".
-- **The table after U:** that no number in it goes below 0, which is checked at run time too. Weeks
-  with U in them are compared with a slow model.
+- **Whole weeks with U in them,** which are compared with a slow model.
 - **The file itself:** that the game is given the file that `--week` names, without which it would
   write nothing. Also that a missing FILE is created at the start, that one which can't be read is
   left alone, that a write which is cut short leaves the week before or after, and the message and

@@ -3,7 +3,7 @@ import ./children
 import ./game { Game }
 import ./keeper { Command, Side }
 import ./news { News }
-import ./week { Purchase, Refusal, Week }
+import ./week { Refusal, Week }
 import ./window { Pane }
 
 // `asking` is a pause in which the player is asked whether to leave the day unfinished.
@@ -11,8 +11,8 @@ pub type Stage = opening | playing | paused | asking | final | week
 
 // `week` is none if each day has a window of its own. In the week's view, `marker` is the hole that
 // the glazier would fill, and `refusal` is why he has just declined to set a pane or take one back.
-// `returnable` has the purchases of this week and this run whose panes are still there, oldest
-// first. `is_unsaved` is whether the last write of the week failed.
+// `returnable` has the panes that were bought this evening and in this run, oldest first.
+// `is_unsaved` is whether the last write of the week failed.
 pub type App {
   pub readonly seed: u32,
   pub readonly stage: Stage,
@@ -21,7 +21,7 @@ pub type App {
   pub readonly week: Week? = none,
   pub readonly marker: Pane? = none,
   pub readonly refusal: Refusal? = none,
-  pub readonly returnable: List<Purchase> = [],
+  pub readonly returnable: List<Pane> = [],
   pub is_unsaved: Bool = false,
 }
   // The final view is never shown early, and nothing throws a day away before it.
@@ -42,11 +42,18 @@ pub type App {
       none => week.rose.whole_count() == window.pane_count
     }
   }
-  // No pane can be refunded twice, or once it has broken.
-  claim every index, purchase in @returnable {
+  // Only this evening's purchases can be refunded, and none of them twice.
+  claim if not @returnable.is_empty() {
+    @stage is :week
+      and @week is some(week)
+      and not week.is_over()
+      and week.rows.last() is some(tonight)
+      and @returnable.size <= tonight.bought
+  }
+  claim every index, pane in @returnable {
     @week is some(week)
-      and week.rose.is_whole(purchase.pane)
-      and every earlier in 0..index { @returnable[earlier].pane != purchase.pane }
+      and week.rose.is_whole(pane)
+      and every earlier in 0..index { @returnable[earlier] != pane }
   }
   // The day that's under way is the week's next, and began with the window as the evening left it.
   claim if @stage is :playing | :paused | :asking and @week is some(week) {
@@ -103,6 +110,7 @@ fn App.begin_day(edit self) {
   @day = Game.new(children.plan_day(@seed), week.rose)
   @recent = []
   @refusal = none
+  @returnable = []
   @stage = :playing
 }
 
@@ -110,7 +118,6 @@ pub fn App.new_week(edit self) {
   if @stage is :week and @week is some(week) and week.is_over() {
     @week = week.following()
     @marker = none
-    @returnable = []
   }
 }
 
@@ -128,7 +135,7 @@ pub fn App.buy(edit self) {
   @refusal = week.refusal()
   if @refusal is none and @marker is some(hole) {
     week.buy(hole)
-    @returnable.push(Purchase { pane: hole, evening: week.rows.size - 1 })
+    @returnable.push(hole)
     @marker = week.rose.next_hole(hole, 1)
   }
 }
@@ -137,9 +144,9 @@ pub fn App.take_back(edit self) {
   if @stage is not :week { return }
   edit week = @week else panic("the week's view has a week")
   if week.is_over() { return }
-  if @returnable.pop() is some(purchase) {
-    week.take_back(purchase)
-    @marker = purchase.pane
+  if @returnable.pop() is some(pane) {
+    week.take_back(pane)
+    @marker = pane
     @refusal = none
   } else {
     @refusal = :nothing_to_take_back
@@ -173,14 +180,6 @@ pub fn App.advance(edit self) {
       and now.rows == was.rows + [week.Row { panes: now.rose.whole_count(), saves, bought: 0 }]
   }
 
-  // A purchase can be taken back until a day ends with its pane broken.
-  claim @returnable
-    == if old @stage is :playing and @stage is :final {
-      (old @returnable).filter(purchase => @day.yard.rose.is_whole(purchase.pane))
-    } else {
-      old @returnable
-    }
-
   if @stage is not :playing { return }
   before = @day
   @day.advance()
@@ -188,7 +187,4 @@ pub fn App.advance(edit self) {
   if not @day.is_over() { return }
   @stage = :final
   if edit @week is some(week) { week.end_day(@day.yard.rose, @day.yard.count(:saved)) }
-
-  // A pane that has broken stays paid for.
-  @returnable.retain(purchase => @day.yard.rose.is_whole(purchase.pane))
 }

@@ -22,7 +22,7 @@ fn App.rows(self) -> List<(Int, Int, Int)> {
   @this_week().rows.map(row => (Int(row.panes), Int(row.saves), Int(row.bought)))
 }
 
-test "U goes back through earlier evenings, and passes over a pane that has broken" {
+test "U stops at this evening's first purchase, whether the earlier ones have broken or not" {
   var app = at_week(weeks.after([(6, 17)]))
   for _ in 0..2 { app.buy() }
   app.lose([1, 18])
@@ -32,9 +32,8 @@ test "U goes back through earlier evenings, and passes over a pane that has brok
   app.take_back()
   expect app.marker == 2 and app.rows() == [(13, 17, 2), (13, 0, 0)]
   app.take_back()
-  expect app.marker == 0 and app.rows() == [(13, 17, 1), (12, 0, 0)]
-  app.take_back()
-  expect app.refusal == :nothing_to_take_back and app.this_week().in_hand == 14
+  expect app.marker == 2 and app.rows() == [(13, 17, 2), (13, 0, 0)]
+  expect app.refusal == :nothing_to_take_back and app.this_week().in_hand == 11
 }
 
 // A slow model: the story of a week, from which U strikes out a purchase as if it had never been
@@ -58,21 +57,12 @@ fn retold(start: Week, story: [Event]) -> Week {
   week
 }
 
-// Returns where the story has its last purchase that no ball or quitting has made final.
+// Returns where the story has its last purchase, unless a day or quitting has made that final.
 fn last_to_take_back(story: [Event]) -> Size? {
-  for at, event in reverse story {
-    :bought(pane) = event else continue
-    is_final = story[at..].any(later => {
-      later is :came_back or (later is :hit(panes) and panes.has(pane))
-    })
-
-    if not is_final { return at }
-  }
-
-  none
+  if story.last() is some(:bought(_)) { story.size - 1 } else { none }
 }
 
-// These are arrays, since generated lists are seldom long enough to take a pane back a day later.
+// These are arrays, since generated lists are seldom long enough to press U a day after a purchase.
 type Step = buy | take_back | move
 data Evening { steps: [Step; 8], hit_next_day: [Pane; 4] }
 

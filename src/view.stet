@@ -116,33 +116,29 @@ fn press(edit app: App, key: Key, fits: Bool) {
   // U takes back the last returnable pane alone, for 3 saves, and marks its hole.
   claim if old app.stage is :week and fits and key is :char('u') and old app.week is some(was) {
     if not was.is_over() and (old app.returnable).last() is some(last) {
-      app.marker == last.pane
+      app.marker == last
         and app.week is some(now)
         and now.in_hand == was.in_hand + 3
-        and now.rows[last.evening].bought == was.rows[last.evening].bought - 1
+        and now.rows[now.rows.size - 1].bought == was.rows[was.rows.size - 1].bought - 1
         and now.rose.whole_count() == was.rose.whole_count() - 1
         and every pane in 0..19 {
-          now.rose.is_whole(pane) == (was.rose.is_whole(pane) and pane != last.pane)
+          now.rose.is_whole(pane) == (was.rose.is_whole(pane) and pane != last)
         }
     } else {
       app.week == was and app.marker == old app.marker
     }
   }
 
-  // A pane becomes returnable when it's bought. No key ends that but its own U, or a new week's B.
-  claim if app.week == old app.week {
+  // A pane becomes returnable when it's bought. No key ends that but its own U, or the Enter that
+  // begins a day.
+  claim if app.stage is not :week {
+    app.returnable.is_empty()
+  } else if app.week == old app.week or key is :char('b') {
     app.returnable == old app.returnable
   } else if key is :char('g') {
-    old app.marker is some(hole)
-      and app.week is some(now)
-      and app.returnable.last() is some(last)
-      and last.pane == hole
-      and last.evening == now.rows.size - 1
-      and app.returnable == old app.returnable + [last]
-  } else if key is :char('u') {
-    (old app.returnable).last() is some(last) and app.returnable + [last] == old app.returnable
+    old app.marker is some(hole) and app.returnable == old app.returnable + [hole]
   } else {
-    app.returnable.is_empty()
+    (old app.returnable).last() is some(last) and app.returnable + [last] == old app.returnable
   }
 
   if command_for(key) is some(command) { app.obey(command) }

@@ -15,12 +15,8 @@ pub type Saves = Int where 0 <= it <= children.kicks_per_day
 pub type Bought = Int where 0 <= it <= panes_per_evening
 
 // A finished day. `panes` is how many survived it, and `bought` how many were set that evening.
-// Neither counts a pane that has been taken back.
 pub data Row { panes: Panes, saves: Saves, bought: Bought }
 pub type Rows = List<Row> where it.size <= 5
-
-// `evening` is the index of the row that counts the pane as bought.
-pub data Purchase { pane: Pane, evening: Size }
 
 pub table Refusal      | message: Str {
   no_holes             | "No holes"
@@ -121,27 +117,27 @@ pub fn Week.buy(edit self, hole: Pane) {
   @in_hand -= pane_price
 }
 
-// The purchase has to be one of this week's, whose pane has been whole ever since.
-pub fn Week.take_back(edit self, purchase: Purchase) {
-  proved require not @is_over() and @rose.is_whole(purchase.pane)
+// The pane has to be one that was bought this evening.
+pub fn Week.take_back(edit self, pane: Pane) {
+  proved require not @is_over() and @rose.is_whole(pane)
+  proved require @rows.last() is some(tonight) and tonight.bought > 0
   claim @in_hand == old @in_hand + 3 and @monday == old @monday and @best == old @best
   claim not @is_over()
-  claim every pane in 0..pane_count {
-    @rose.is_whole(pane) == ((old @rose).is_whole(pane) and pane != purchase.pane)
+  claim every other in 0..pane_count {
+    @rose.is_whole(other) == ((old @rose).is_whole(other) and other != pane)
   }
 
-  // It leaves its evening's row, and the panes of each later day.
+  // It leaves this evening's row, and the rest stay as they were.
   claim @rows.size == (old @rows).size
   claim every index, was in old @rows {
     now = @rows[index]
-    now.saves == was.saves
-      and now.bought == was.bought - (if index == purchase.evening { 1 } else { 0 })
-      and now.panes == was.panes - if index > purchase.evening { 1 } else { 0 }
+    now.panes == was.panes
+      and now.saves == was.saves
+      and now.bought == was.bought - if index == @rows.size - 1 { 1 } else { 0 }
   }
 
-  @rows[purchase.evening].bought -= 1
-  for later in purchase.evening + 1..@rows.size { @rows[later].panes -= 1 }
-  @rose.unglaze(purchase.pane)
+  @rows[@rows.size - 1].bought -= 1
+  @rose.unglaze(pane)
   @in_hand += pane_price
 }
 

@@ -71,15 +71,6 @@ test "taking a pane back undoes its purchase, even if it was the only pane" {
   before = after([(1, 0), (each(1, 6, 19), 3)])
   var week = copy before
   week.buy(0)
-  week.take_back(Purchase { pane: 0, evening: 1 })
+  week.take_back(0)
   expect week == before and not week.is_over()
-}
-
-test "a pane from an earlier evening leaves the rows as if it had never been bought" {
-  var week = after([(1, 0), (6, 4)])
-  week.buy(5)
-  week.end_day(with_holes(5), 1)
-  week.end_day(with_holes(5), 2)
-  week.take_back(Purchase { pane: 5, evening: 1 })
-  expect week == after([(1, 0), (6, 4), (6, 1), (6, 2)])
 }
