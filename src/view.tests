@@ -852,3 +852,34 @@ test "too many presses of U remove no pane that G can't put back tonight" {
   expect has_totals(screen, 3, 23) and rows_on(screen) == [(13, 30, 4), (3, 5, 0)]
   expect has_totals(player.play("gggg"), 7, 11) and player.panes_shown() == mended
 }
+
+const has_changed = "Not saved: the file has changed"
+
+test "a run leaves a newer week alone, says so, and plays on with its own" {
+  var first = from_new_file(weeks.usual_monday()), second = from_file()
+  _ = second.play("ggg")
+  newer = io.read("saves/w")
+  screen = first.play("g")
+  expect io.read("saves/w") == newer
+  expect has_totals(screen, 14, 14) and screen.contains(has_changed)
+  expect has_totals(from_file().play(""), 16, 8)
+}
+
+test "other text in the file is left alone, and the week is written again once the file has gone" {
+  var player = from_new_file(weeks.usual_monday())
+  io.save("saves/w", "hello")
+  screen = player.play("g")
+  expect io.read_text("saves/w") == "hello" and screen.contains(has_changed)
+  io.remove("saves/w")
+  expect not player.play("g").contains("Not saved")
+  expect rows_on(from_file().play("")) == [(13, 17, 2)]
+}
+
+test "a file that's replaced during a day is left alone, and the final view says so" {
+  var player = from_new_file(weeks.usual_monday())
+  _ = player.play("\r")
+  io.save("saves/w", "hello")
+  screen = player.finish_day()
+  expect io.read_text("saves/w") == "hello"
+  expect screen.contains("EVENSONG") and screen.contains(has_changed)
+}
