@@ -1,5 +1,6 @@
 // A Session runs the view with no terminal.
 import io
+import json
 import system { FakeDisk }
 import vectors { vec2, vec3 }
 import ./players
@@ -882,4 +883,47 @@ test "a file that's replaced during a day is left alone, and the final view says
   screen = player.finish_day()
   expect io.read_text("saves/w") == "hello"
   expect screen.contains("EVENSONG") and screen.contains(has_changed)
+}
+
+// What can happen to a file that two runs share. `indent` changes its bytes, but not its week.
+type Sharing = press(Bool, Purchasing) | come_back(Bool) | scribble | indent | restore | remove
+type Purchasing = g | u
+
+fn shared_text() -> Text? {
+  io.read_text("saves/w") catch io.Error { reason: :missing, .. } { none }
+}
+
+fn shared_week() -> Week? { json.try_decode<Week>(try shared_text()) }
+
+test "whatever happens to the file, a run replaces only the week that it last read or wrote" (
+  steps: [Sharing; 16],
+) {
+  start = weeks.usual_monday()
+  var runs: List<Player> = [from_new_file(start), from_file()], known: List<Week?> = [start, start]
+  for step in steps {
+    (text, found) = (shared_text(), shared_week())
+    match step {
+      :press(is_second, key) => {
+        who = if is_second { 1 } else { 0 }
+        was = runs[who].app.week
+        screen = runs[who].play(key.name)
+        if runs[who].app.week == was {
+          expect shared_text() == text
+        } else if text is none or found == known[who] {
+          expect shared_week() == runs[who].app.week and not screen.contains("Not saved")
+          known[who] = shared_week()
+        } else {
+          expect shared_text() == text and screen.contains(has_changed)
+        }
+      }
+      :come_back(is_second) => if found is not none {
+        who = if is_second { 1 } else { 0 }
+        (runs[who], known[who]) = (from_file(), found)
+      }
+      :scribble => io.save("saves/w", "hello")
+      :indent => if text is some(contents) { io.save("saves/w", "  {contents}\n") }
+      :restore => io.save("saves/w", json.encode(start))
+      :remove => io.remove("saves/w")
+    }
+  }
 }
