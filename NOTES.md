@@ -27,6 +27,7 @@
 13. One press of U takes back one pane at most.
 14. A finished day's Panes and Saves never change, nor does an evening's Bought once the next day has
     begun.
+15. A run never overwrites a week that it hasn't read or written.
 
 ## Other rules
 - A punch that comes back and breaks any pane is no save, so a punch is credited only once the ball
@@ -102,4 +103,10 @@
   the rules above, such as one with a pane that was bought before it could be paid for.
 - If a later write fails, play goes on, and the final view and the week's view say "Not saved" until
   one succeeds.
-- FILE isn't locked. If two runs share it, it holds the whole week of the one that wrote last.
+- A write fails, and leaves FILE untouched, if FILE holds anything but the week that this run last read
+  or successfully wrote. Play goes on with this run's own week, and the warning is "Not saved: the file
+  has changed". Each write checks afresh, and creates FILE if it's missing. It's the week that counts,
+  and not how its JSON is laid out. A FILE that can't be read gets the plain "Not saved".
+- Runs take turns to write, so of two that write at once, the second gets that warning. A write that
+  has waited 10 s for its turn fails. Of two runs that both start with no FILE, the second carries on
+  with the first one's week.

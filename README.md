@@ -63,6 +63,12 @@ taken back. Run the same command to carry on. A day that you leave unfinished is
 start. If FILE can't be used, the program says why, leaves it alone and exits with status 1. If a later
 write fails, the final and week's views say "Not saved" until one succeeds.
 
+A run writes FILE only if it's missing, or still holds the week that this run last read or wrote. If a
+second run or anything else has changed it, it's left alone, and you play on with your own week under
+"Not saved: the file has changed". Runs on one machine take turns, so of two that write at once, one
+succeeds and the other is warned. Other programs don't take turns: a change that one makes in the
+instant between the game's last check and its replacing FILE is lost.
+
 ## What's proved
 
 - A ball is always where its planned kick, or your last punch, would put it. No key changes a kick,
@@ -118,6 +124,8 @@ And in a week:
   unsaved until one succeeds.
 - If FILE is as the game wrote it, coming back gives you just that week.
 - Starting the game never overwrites a FILE that it can read, whatever that holds.
+- A write goes ahead only if it finds FILE missing, or holding the week that this run last read or
+  successfully wrote. That nothing comes between that check and the write is only tested.
 
 The proofs stop at these, which are only tested:
 
@@ -133,8 +141,8 @@ The proofs stop at these, which are only tested:
 - **Whole weeks with U in them,** which are compared with a slow model.
 - **The file itself:** that the game is given the file that `--week` names, without which it would
   write nothing. Also that a missing FILE is created at the start, that one which can't be read is
-  left alone, that a write which is cut short leaves the week before or after, and the message and
-  exit status for a FILE that can't be used.
+  left alone, that a write which is cut short leaves the week before or after, that two runs take turns,
+  and the message and exit status for a FILE that can't be used.
 - **The keys and the terminal:** that each press reaches the game, and just once, which key makes
   which move, and that capitals count as small letters. Also the terminal's size, and Ctrl-C.
 - **The rest:** which kicks a day's number gives, the speed of the clock, what counts as news for the

@@ -1,4 +1,5 @@
 // The opening, final and week's views: the window on the left, and some text on the right.
+import system { FsError }
 import extra/tui { Frame, Style }
 import ./picture { Look }
 import ./stained_glass
@@ -180,7 +181,8 @@ pub fn draw_week(edit frame: Frame, week: Week, marker: Pane?, refusal: Refusal?
 }
 
 // This goes in the last row, which a final view and a week's view leave free.
-pub fn draw_not_saved(edit frame: Frame) {
+pub fn draw_not_saved(edit frame: Frame, reason: FsError) {
+  text = if reason is :changed { "Not saved: the file has changed" } else { "Not saved" }
   (margin, picture_columns) = layout(frame)
-  frame.put(margin + picture_columns + 1, frame.rows - 1, "Not saved", warning)
+  frame.put(margin + picture_columns + 1, frame.rows - 1, text, warning)
 }

@@ -46,7 +46,9 @@ fn main() -> u8 {
   // Play begins from the week that was in the file. A run that keeps no week opens no file.
   claim before run_on_screen(start, kept_in) {
     if kept_in is some(path) {
-      any week_file.open(from, _) returned week { from == path and start.week == week }
+      any week_file.open(from, _) returned week {
+        from == path and start.week == week and start.on_file == week
+      }
     } else {
       start.week is none and not week_file.open called
     }

@@ -82,9 +82,9 @@ fn press(edit app: App, key: Key, fits: Bool) {
     app.week == old app.week and app.stage == if key is :enter { :week } else { old app.stage }
   }
 
-  // No key drops a week, or the warning that it hasn't been saved.
+  // No key drops a week, or what's known of its file.
   claim (app.week is none) == (old app.week is none)
-  claim app.week is none or app.is_unsaved == old app.is_unsaved
+  claim app.week is none or (app.on_file == old app.on_file and app.unsaved == old app.unsaved)
 
   // Only Enter leaves the week's view, and not once the week is over.
   claim if old app.stage is :week and old app.week is some(was) {
@@ -260,13 +260,19 @@ fn draw(edit frame: Frame, app: App, look: Look) {
     }
   }
 
-  if app.is_unsaved and app.stage is :final | :week { cards.draw_not_saved(edit frame) }
+  if app.unsaved is some(reason) and app.stage is :final | :week {
+    cards.draw_not_saved(edit frame, reason)
+  }
 }
 
 fn save(edit app: App, file: Path) {
   week = app.week else return
-  app.is_unsaved = false
-  week_file.write(file, week) catch _ { app.is_unsaved = true }
+  week_file.write(file, week, app.on_file) catch e {
+    app.unsaved = e.reason
+    return
+  }
+
+  (app.on_file, app.unsaved) = (week, none)
 }
 
 fn show_at_size(edit app: App, look: Look, file: Path?, columns: Size, rows: Size) {
@@ -276,14 +282,22 @@ fn show_at_size(edit app: App, look: Look, file: Path?, columns: Size, rows: Siz
   // A week that has changed is written as it now is, and nothing else ever is.
   claim (week_file.write called) == (file is not none and app.week != old app.week)
   claim if week_file.write returned _ {
-    any week_file.write(path, written) returned _ { file == path and app.week == written }
+    any week_file.write(path, written, _) returned _ { file == path and app.week == written }
+  }
+
+  // It may replace only the week that this run last read or wrote.
+  claim before week_file.write(_, _, known) { known == old app.on_file }
+  claim if week_file.write returned _ {
+    app.on_file == app.week
+  } else {
+    app.week is none or app.on_file == old app.on_file
   }
 
   // It counts as unsaved from a write that fails until one that succeeds.
   claim if week_file.write called {
-    app.is_unsaved == (week_file.write failed)
+    (app.unsaved is not none) == (week_file.write failed)
   } else {
-    app.week is none or app.is_unsaved == old app.is_unsaved
+    app.week is none or app.unsaved == old app.unsaved
   }
 
   fits = columns >= min_columns and rows >= min_rows

@@ -13,8 +13,9 @@ test "a week begins if there's no file, and otherwise the file's week carries on
 data Day { broken: List<Pane>, saves: week.Saves, wanted: List<Pane> }
 
 test "any week comes back as it was written, hole for hole" (monday: u32, days: List<Day>) {
-  var week = Week.new(monday)
+  var week = open("w", monday)
   for day in days {
+    known = week
     if week.is_over() { week = week.following() }
     var rose = copy week.rose
     for pane in day.broken { _ = rose.strike(pane) }
@@ -25,7 +26,7 @@ test "any week comes back as it was written, hole for hole" (monday: u32, days: 
       }
     }
 
-    write("w", week)
+    write("w", week, known)
     expect open("w", 0) == week
   }
 }
@@ -98,14 +99,31 @@ test "a huge file is refused without being read whole" {
   expect open("w", 0) fails io.Error { reason: :too_large, .. }
 }
 
+test "a write leaves alone a file that holds anything but the known week" {
+  known = weeks.after([(6, 17)])
+  contents = each("", "hello", good, json.encode(known) + "x", "x".repeat(max_bytes + 1))
+  io.save("w", contents)
+  expect write("w", Week.new(1), known) fails io.Error { reason: :changed, .. }
+  expect io.read_text("w") == contents and Fs.files.size == 1
+}
+
+test "a file that can't be read or can't grow is left alone, and isn't said to have changed" {
+  week = open("w", 1)
+  Fs.max_file_size = 10
+  expect write("w", Week.new(2), week) fails io.Error { reason: :too_large, .. }
+  Fs.denied = ["w"]
+  expect write("w", Week.new(2), week) fails io.Error { reason: :denied, .. }
+  expect Fs.files["w"] == json.encode(week).bytes
+}
+
 test "a write that's cut short leaves the week as it was just before or just after" {
   before = weeks.after([(6, 17)])
   var after = copy before
   after.buy(2)
   write("w", before)
-  Disk.power_loss_after = each(0..10)
+  Disk.power_loss_after = each(0..20)
   was_written = {
-    write("w", after)
+    write("w", after, before)
     true
   } catch _ {
     false
