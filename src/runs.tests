@@ -1,4 +1,5 @@
 // These tests run several copies of the real main on one simulated machine.
+import io
 import json
 import sim
 import extra/tui
@@ -19,7 +20,7 @@ fn press(game: HostProcess, keys: Str, expected: Str) {
 }
 
 fn at_week(options: Str = "") -> HostProcess {
-  game = start_command("--week w {options}", has_terminal: true)
+  game = start_command("--week saves/w {options}", has_terminal: true)
   press(game, "", "KEEPER OF THE ROSE WINDOW")
   press(game, "\r", "THE SCHOOL WEEK")
   game
@@ -27,7 +28,7 @@ fn at_week(options: Str = "") -> HostProcess {
 
 test "a purchase that has been seen outlasts SIGKILL" with scenarios {
   scenarios.run(main.main, autostart: false, () => {
-    write_file("w", json.encode(weeks.after([(6, 17)])))
+    write_file("saves/w", json.encode(weeks.after([(6, 17)])))
     game = at_week()
     press(game, "g", "14 of 19")
     game.signal(:kill)
@@ -38,7 +39,7 @@ test "a purchase that has been seen outlasts SIGKILL" with scenarios {
 test "a pane that's taken back stays so after SIGKILL, and the other purchases are final"
     with scenarios {
   scenarios.run(main.main, autostart: false, () => {
-    write_file("w", json.encode(weeks.after([(6, 17)])))
+    write_file("saves/w", json.encode(weeks.after([(6, 17)])))
     game = at_week()
     press(game, "gg", "15 of 19")
     press(game, "u", "14 of 19")
@@ -52,7 +53,7 @@ test "a pane that's taken back stays so after SIGKILL, and the other purchases a
 }
 
 fn week_in_file() -> week.Week {
-  json.decode_saved<week.Week>(read_file("w") else panic("it's gone"))
+  json.decode_saved<week.Week>(read_file("saves/w") else panic("it's gone"))
 }
 
 // Holds `first` up for a moment at each of its file operations in turn, and meanwhile begins
@@ -66,7 +67,7 @@ fn overlap(first: concurrent fn(), second: concurrent fn()) {
 
 test "of two runs that buy at once, one is saved and the other is warned" with scenarios {
   scenarios.run(main.main, autostart: false, () => {
-    write_file("w", json.encode(weeks.after([(6, 17)])))
+    write_file("saves/w", json.encode(weeks.after([(6, 17)])))
     (first, second) = (at_week(), at_week())
     overlap(() => press(first, "g", "14 of 19"), () => press(second, "ag", "14 of 19"))
     left = week_in_file()
@@ -78,6 +79,7 @@ test "of two runs that buy at once, one is saved and the other is warned" with s
 
 test "two runs that both find no file play the same week" with scenarios {
   scenarios.run(main.main, autostart: false, () => {
+    io.make_folders("saves")
     overlap(() => expect_week_of_file("--seed 1"), () => expect_week_of_file("--seed 2"))
   })
 }
@@ -86,4 +88,71 @@ fn expect_week_of_file(options: Str) {
   game = at_week(options)
   scenarios.wait(3s)
   expect shows(game, "Play Monday, day {week_in_file().monday}")
+}
+
+const ctrl_c = "\x03"
+
+// A pane has been bought on the usual Monday, while the file's folder is away.
+fn unsaved() -> HostProcess {
+  write_file("saves/w", json.encode(weeks.usual_monday()))
+  game = at_week()
+  io.rename("saves", "away")
+  press(game, "g", "Not saved")
+  game
+}
+
+fn exit_code_after(game: HostProcess, keys: Str) -> Int? {
+  game.type_text(keys)
+  game.wait_for_exit(5s)
+}
+
+// What the game has printed since it put the terminal back.
+fn last_words(game: HostProcess) -> Text {
+  game.terminal_output().cut_text("\x1b[?1049l").1 else panic("it's still on the screen")
+}
+
+fn has_warned(game: HostProcess, reason: Str = "") -> Bool {
+  ["the week wasn't saved", "saves/w", reason].all(words => last_words(game).contains(words))
+}
+
+test "leaving tries a write that failed once more" with scenarios {
+  scenarios.run(main.main, autostart: false, () => {
+    game = unsaved()
+    io.rename("away", "saves")
+    (keys, code) = each(("q", 0), (ctrl_c, 130), ("\rqy", 0))
+    expect exit_code_after(game, keys) == code and last_words(game) == ""
+    expect week_in_file().rows == [week.Row { panes: 13, saves: 17, bought: 1 }]
+  })
+}
+
+test "leaving says so if the week still can't be written" with scenarios {
+  scenarios.run(main.main, autostart: false, () => {
+    game = unsaved()
+    (keys, code) = each(("q", 1), (ctrl_c, 130), ("\rqy", 1))
+    expect exit_code_after(game, keys) == code and has_warned(game, "no such file or folder")
+  })
+}
+
+test "leaving doesn't overwrite a newer week, and says that mine wasn't saved" with scenarios {
+  scenarios.run(main.main, autostart: false, () => {
+    write_file("saves/w", json.encode(weeks.usual_monday()))
+    (first, second) = (at_week(), at_week())
+    expect exit_code_after(second, "gggq") == 0
+    newer = read_file("saves/w")
+    press(first, "g", "Not saved: the file has changed")
+    expect exit_code_after(first, "q") == 1 and has_warned(first, "changed")
+    expect read_file("saves/w") == newer and shows(at_week(), "16 of 19")
+  })
+}
+
+test "leaving writes nothing unless the last write failed" with scenarios {
+  scenarios.run(main.main, autostart: false, () => {
+    write_file("saves/w", json.encode(weeks.usual_monday()))
+    game = at_week()
+    if each(false, true) { press(game, "g", "14 of 19") }
+    if each(false, true) { write_file("saves/w", "hello") } else { io.remove("saves/w") }
+    left = read_file("saves/w")
+    expect exit_code_after(game, "q") == 0 and last_words(game) == ""
+    expect read_file("saves/w") == left
+  })
 }
