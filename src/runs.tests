@@ -156,3 +156,58 @@ test "leaving writes nothing unless the last write failed" with scenarios {
     expect read_file("saves/w") == left
   })
 }
+
+type Happening = buy | take_back | move_folder | scribble | remove
+
+table Exit      | keys: Str | code: Int {
+  at_week       | "q"       | 0
+  too_small     | "q"       | 0
+  at_question   | "\rqy"    | 0
+  interrupt     | "\x03"    | 130
+  interrupt_day | "\r\x03"  | 130
+}
+
+test "however I leave by a key, either my week is in the file or I'm told that it isn't" (
+  happenings: [Happening; 6],
+  exit: Exit,
+) with scenarios {
+  scenarios.run(main.main, autostart: false, () => {
+    write_file("saves/w", json.encode(weeks.usual_monday()))
+    game = at_week()
+    var bought = 0, folder: Path = "saves", elsewhere: Path = "away", is_owed = false
+    for happening in happenings {
+      match happening {
+        :buy | :take_back => {
+          now = (bought + if happening is :buy { 1 } else { -1 }).clamp(0, 4)
+          game.type_text(if happening is :buy { "g" } else { "u" })
+          scenarios.wait(1s)
+          if now != bought { (bought, is_owed) = (now, not has_bought(now)) }
+        }
+        :move_folder => {
+          io.rename(folder, elsewhere)
+          swap(edit folder, edit elsewhere)
+        }
+        :scribble => io.save("{folder}/w", "hello")
+        :remove => io.remove("{folder}/w")
+      }
+    }
+
+    if exit is :too_small { game.resize(60, 20) }
+    scenarios.wait(1s)
+    before = read_file("saves/w")
+    code = exit_code_after(game, exit.keys)
+    if is_owed and not has_bought(bought) {
+      expect code == max(exit.code, 1) and has_warned(game) and read_file("saves/w") == before
+      expect before == "hello" or not io.exists("saves")
+    } else {
+      expect code == exit.code and last_words(game) == ""
+      expect read_file("saves/w") == before or (is_owed and before != "hello")
+    }
+  })
+}
+
+// Whether the file has a Monday with this many purchases.
+fn has_bought(panes: Int) -> Bool {
+  contents = read_file("saves/w") else return false
+  json.try_decode<week.Week>(contents) is some(found) and found.rows[0].bought == panes
+}
