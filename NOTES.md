@@ -4,6 +4,8 @@
 - **Does a day that I begin and then leave close the evening before it?** It doesn't. An unfinished
   day counts for nothing, and FILE doesn't record that it began. So a new run is back at that evening,
   where G can still add to its Bought, up to the 4. U can't take back what was bought before.
+- **Should a signal, or closing the terminal, try a failed write again too?** It doesn't, and prints
+  nothing, since rule 16 is about keys. So it still drops what's "Not saved".
 
 ## Rules that must always hold
 1. A ball never bends to beat me. Its flight follows from its kick, its spin and its bounces, and
@@ -28,6 +30,7 @@
 14. A finished day's Panes and Saves never change, nor does an evening's Bought once the next day has
     begun.
 15. A run never overwrites a week that it hasn't read or written.
+16. When I leave by a key, either my week as it stands has been written, or I'm told that it wasn't.
 
 ## Other rules
 - A punch that comes back and breaks any pane is no save, so a punch is credited only once the ball
@@ -96,8 +99,8 @@
   keeps the best result.
 - While the terminal is too small to show the week's view, only Q and Ctrl-C work there.
 - FILE is written when a week begins, the moment a day ends and after each pane that's bought or
-  taken back, and at no other time. A write is all or nothing. An unfinished day counts for nothing.
-  If FILE exists, `--seed` is ignored.
+  taken back, and at no other time but on leaving, as below. A write is all or nothing. An unfinished
+  day counts for nothing. If FILE exists, `--seed` is ignored.
 - If FILE can't be read or created, or doesn't hold a complete week whose totals add up, it's named
   on standard error and left untouched, and the exit status is 1. That includes a week that breaks
   the rules above, such as one with a pane that was bought before it could be paid for.
@@ -110,3 +113,6 @@
 - Runs take turns to write, so of two that write at once, the second gets that warning. A write that
   has waited 10 s for its turn fails. Of two runs that both start with no FILE, the second carries on
   with the first one's week.
+- If the last write failed, leaving by Q, Y or Ctrl-C tries once more, by the same rule, and asks
+  nothing. If that fails too, standard error says that the week wasn't saved, with FILE's name and the
+  reason, once the terminal is restored. The exit status is then 1, or still 130 for Ctrl-C.

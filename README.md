@@ -61,7 +61,9 @@ result is the panes that are left, and FILE keeps the best one.
 FILE is written, as JSON, when a week begins, when a day ends and after each pane that's bought or
 taken back. Run the same command to carry on. A day that you leave unfinished is played again from its
 start. If FILE can't be used, the program says why, leaves it alone and exits with status 1. If a later
-write fails, the final and week's views say "Not saved" until one succeeds.
+write fails, the final and week's views say "Not saved" until one succeeds. Leaving by Q, Y or Ctrl-C
+then tries once more. If that fails too, the program says why and exits with status 1, or 130 for
+Ctrl-C. A signal ends it without that try.
 
 A run writes FILE only if it's missing, or still holds the week that this run last read or wrote. If a
 second run or anything else has changed it, it's left alone, and you play on with your own week under
@@ -119,9 +121,12 @@ And in a week:
   in the week until it ends, and then adds one row, with its own panes and saves.
 - The week is over exactly after Friday, or with no pane and fewer than 3 saves in hand. The best
   result is then at least this one. Only then does B begin a new week, which keeps the best.
-- Once the game is on the screen, it tries to write the week whenever that changes, and at no other
+- While the game is on the screen, it tries to write the week whenever that changes, and at no other
   time. A write that succeeds has the week as it then is. After one that fails, the week counts as
   unsaved until one succeeds.
+- When you leave, the week as it stands is written once more exactly if it's unsaved. If that fails, a
+  message is printed and the exit status isn't 0. The message's words, and that leaving by a key isn't
+  taken for a signal, are only tested.
 - If FILE is as the game wrote it, coming back gives you just that week.
 - Starting the game never overwrites a FILE that it can read, whatever that holds.
 - A write goes ahead only if it finds FILE missing, or holding the week that this run last read or

@@ -25,8 +25,12 @@ const random_days = 100_000
 // How long the program has to finish after a signal such as SIGTERM.
 const time_to_stop = 5s
 
-// Takes over the terminal, runs the view until it ends, and then puts the terminal back.
-fn run_on_screen(edit app: App, file: Path?) -> ui.Ending {
+// The exit status after Ctrl-C, as a shell reports it.
+const interrupted: u8 = 130
+
+// Takes over the terminal, runs the view until it ends, and then puts the terminal back. Returns
+// none if a signal ended it.
+fn run_on_screen(edit app: App, file: Path?) -> ui.Ending? {
   look: Look = if terminal.palette(:output) is :ansi256 | :true_color { :pixels } else { :glyphs }
   options = ui.Options { uses_mouse: false, uses_alt: false }
   (ending, received) = terminal.full_screen(time_to_stop, screen => with ScreenIo = screen.io() {
@@ -37,7 +41,28 @@ fn run_on_screen(edit app: App, file: Path?) -> ui.Ending {
 
   // If a signal stopped the program, it exits by that signal once main has returned.
   if received is some(signal) { Signals.exit_with_signal(signal) }
-  ending
+  if ending is :interrupted and received is not none { none } else { ending }
+}
+
+// If the last write failed, this tries once more. Returns `code`, or a failure's if the week is
+// lost.
+fn leave(app: App, file: Path?, code: u8) -> u8 {
+  spec is_owed = file is not none and app.week is not none and app.unsaved is not none
+  claim (week_file.write called) == is_owed
+  claim before week_file.write(path, week, known) {
+    file == path and app.week == week and known == app.on_file and not week_file.write called
+  }
+
+  claim (io.report called) == (week_file.write failed)
+  claim result == if code == 0 and week_file.write failed { 1 } else { code }
+
+  if app.unsaved is not none and app.week is some(week) and file is some(path) {
+    week_file.write(path, week, app.on_file) catch e {
+      return io.report(max(code, 1), "rose-window: the week wasn't saved: {e}")
+    }
+  }
+
+  code
 }
 
 fn main() -> u8 {
@@ -54,6 +79,13 @@ fn main() -> u8 {
     }
   }
 
+  // Unless a signal ended it, the game is left by way of `leave`, with the week as it stands.
+  claim after run_on_screen(last, kept_in) returned ending {
+    ending is none or any leave(left, file, _) returned code {
+      identical(left, last) and file == kept_in and result == code
+    }
+  }
+
   options = cli.read<Options>("rose-window") catch e { return cli.report(e) }
   seed = options.seed else u32(Random.below(random_days))
   file = options.week?.path()
@@ -64,11 +96,12 @@ fn main() -> u8 {
   }
 
   ending = run_on_screen(edit app, file) catch e {
-    return io.report(1, "rose-window: can't use the terminal: {e}")
+    return leave(app, file, io.report(1, "rose-window: can't use the terminal: {e}"))
   }
 
   match ending {
-    :quit => 0
-    :interrupted => 130  // as a shell reports Ctrl-C
+    some(:quit) => leave(app, file, 0)
+    some(:interrupted) => leave(app, file, interrupted)
+    none => interrupted
   }
 }

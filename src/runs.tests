@@ -211,3 +211,12 @@ fn has_bought(panes: Int) -> Bool {
   contents = read_file("saves/w") else return false
   json.try_decode<week.Week>(contents) is some(found) and found.rows[0].bought == panes
 }
+
+test "a signal ends the game at once, even after a write has failed" with scenarios {
+  scenarios.run(main.main, autostart: false, () => {
+    game = unsaved()
+    io.rename("away", "saves")
+    game.signal(:term)
+    expect game.wait_for_exit(5s) == 143 and last_words(game) == "" and has_bought(0)
+  })
+}
