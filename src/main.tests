@@ -2,7 +2,9 @@
 import json
 import sockets { FakeSignals }
 import system { FakeDisk, FakeEnv, FakeLog, FakeStdin, FakeStdout }
+import tasks
 import unix { FakeTerminal }
+import extra/tui
 import ./week
 import ./weeks
 
@@ -102,4 +104,51 @@ test "a file that can't be used is named and left untouched, and the exit status
   Env.arguments = ["--week", file]
   expect main() == 1 and Log.lines.any(line => line.contains(file))
   expect (Fs.files, Fs.folders) == before and Stdout.out.is_empty()
+}
+
+// A terminal that takes `length` over the first frame that's drawn from the time `from` on.
+shared port Freezes = Freeze { take_wait }
+type Freeze { from: MonotonicTime, length: Duration }
+
+fn Freeze.take_wait(edit self) -> Duration {
+  if Clock.monotonic() < @from { 0s } else { replace(edit @length, 0s) }
+}
+
+type FreezingOutput {}
+
+FreezingOutput is Stdout {
+  forward write, flush
+
+  fn write_unbuffered(self, data: [u8], more_ms: Int) -> Stdout.write_unbuffered {
+    wait = Freezes.take_wait()
+    if wait > 0s { _ = tasks.sleep(wait) }
+    Stdout.write_unbuffered(data, more_ms)
+  }
+}
+
+// Plays day 2 with a terminal that freezes, and returns the screen as it is at the time `until`.
+fn screen_after_freeze(from: Duration, length: Duration, until: Duration) -> Text {
+  Env.arguments = ["--seed", "2"]
+  Stdin.after(0s, "\r")
+  Stdin.after(until, "\x03")
+  with Freezes = Freeze { from: Clock.monotonic() + from, length }, Stdout = FreezingOutput {} {
+    expect main() == 130
+  }
+
+  var pane = tui.Pane.new(80, 24, 0)
+  _ = pane.push(Stdout.out.cut_bytes("\x1b[?1049l").0)
+  pane.frame(0).text()
+}
+
+test "play pauses while the terminal is frozen, and stays paused" {
+  run_as_written()
+  Env.vars = Map.of_pairs([("TERM", "xterm-256color"), ("COLORTERM", "truecolor")])
+  screen = screen_after_freeze(7s, 40s, until: 60s)
+  expect screen.contains("Paused") and screen.contains(" 1/60") and screen.contains("Panes 19/19")
+}
+
+test "a terminal that's frozen for a third of a second doesn't pause play" {
+  run_as_written()
+  screen = screen_after_freeze(7s, 333ms, until: 10s)
+  expect not screen.contains("Paused") and screen.contains("Panes 18/19")
 }
