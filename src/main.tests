@@ -152,3 +152,28 @@ test "a terminal that's frozen for a third of a second doesn't pause play" {
   screen = screen_after_freeze(7s, 333ms, until: 10s)
   expect not screen.contains("Paused") and screen.contains("Panes 18/19")
 }
+
+test "play pauses exactly when a frame has waited a second, wherever that falls between ticks" {
+  run_as_written()
+  (from, length) = (each(50ms, 150ms), each(500ms, 990ms, 1s, 1010ms, 1040ms, 3s))
+  screen = screen_after_freeze(from, length, until: from + length + 300ms)
+  expect screen.contains("Morning break") and screen.contains("Paused") == (length >= 1s)
+}
+
+test "no key makes the day go on while the terminal is frozen" {
+  run_as_written()
+  keys = each("", "p", "pp", "\r", "\x1b", "qn", "c")
+  first = each(700ms, 1500ms)
+  for count in 0..each(1, 80) { Stdin.after(first + 100ms * count, keys) }
+
+  // The first kick comes after six seconds of play.
+  expect screen_after_freeze(100ms, 10s, until: 10500ms).contains("Morning break 0/60")
+}
+
+test "once the terminal takes output again, one P plays on, even if it froze in a pause" {
+  run_as_written()
+  if each(false, true) { Stdin.after(200ms, "p") }
+  Stdin.after(4s, "p")
+  screen = screen_after_freeze(200ms, 3s, until: 4500ms)
+  expect screen.contains("Morning break") and not screen.contains("Paused")
+}
