@@ -67,7 +67,8 @@
   written.
 - The shadow of a ball that's coming in has a bright rim, which no hole has. In characters, it's `%`
   and a hole is blank.
-- Play pauses if the terminal becomes too small.
+- Play pauses if the terminal becomes too small, or once a frame has waited a second for the terminal
+  to take it. It stays paused until I play on, and pauses again at once if that frame is still waiting.
 - During play or a pause, Q stops the day and asks "Leave this day unfinished?" Y then quits, with
   exit status 0 and no final view. P, Esc, Enter or N plays on. Every other key does nothing, Q
   included, and isn't remembered. Y and N do nothing anywhere else. Capitals count as small letters.

@@ -28,6 +28,10 @@ With fewer than 256 colors, or with NO_COLOR, it's drawn in characters.
 The day stands still while you're asked, and no other key answers, not even a second Q. Q quits at
 once from the opening, final and week's views, and while the terminal is too small.
 
+If your terminal freezes, play pauses once a frame has waited a second for it, until you play on.
+Output that a connection has buffered counts as taken, so over a stalled link the day goes on until
+those buffers are full.
+
 A ball shrinks as it flies in. Its **shadow** shows its true place against the wall, and the two meet
 as it arrives, so get to where the shadow is going, and press just before then. A mark beside the
 ball (`«` `<` `v` `>` `»`) shows which way its spin is bending it. Marta and Yusuf curl their shots,
@@ -92,6 +96,8 @@ instant between the game's last check and its replacing FILE is lost.
   one.
 - No key throws a day away or ends it, apart from Y at the question, Q while the terminal is too
   small, and Ctrl-C. Only Q brings up the question.
+- The day doesn't go on while the terminal is too small, or is known to be frozen. Noticing that it's
+  frozen, and staying paused afterward, are only tested.
 - Being asked costs you nothing. From Q until you play on, no key or tick changes the balls, the
   panes or the keeper.
 - The final view comes only when every ball has been kicked and has finished. It stays until you
@@ -163,7 +169,7 @@ Indexes and arithmetic that aren't proved safe are checked at run time.
 | shot, yard | What comes of each kick, and who gets the credit |
 | keeper, children, game | The player, the day's kicks, and a tick of play |
 | week, week_file | The week, the glazier, and the file that keeps them |
-| app, news, view, main | The stages, the commentary, the keys and the terminal |
+| app, news, view, stall, main | The stages, the commentary, the keys and the terminal |
 | picture, camera, scenery, stained_glass, sprites, effects, scene, cards | The drawing |
 
 Three files only help the tests: players.tests has stand-ins for a person at the keys, screens.tests

@@ -8,6 +8,7 @@ import terminal
 import extra/term_ui as ui
 import ./app { App }
 import ./picture { Look }
+import ./stall { Frames, Watch, WatchedScreen }
 import ./view
 import ./week_file
 
@@ -34,9 +35,11 @@ fn run_on_screen(edit app: App, file: Path?) -> ui.Ending? {
   look: Look = if terminal.palette(:output) is :ansi256 | :true_color { :pixels } else { :glyphs }
   options = ui.Options { uses_mouse: false, uses_alt: false }
   (ending, received) = terminal.full_screen(time_to_stop, screen => with ScreenIo = screen.io() {
-    ui.run(edit app, options, (edit draft, edit provider) => with ui.View = edit provider {
-      view.show(edit draft, look, file)
-    })
+    with Frames = Watch {}, ScreenIo = WatchedScreen {} {
+      ui.run(edit app, options, (edit draft, edit provider) => with ui.View = edit provider {
+        view.show(edit draft, look, file, is_stalled: Frames.take_stall())
+      })
+    }
   })
 
   // If a signal stopped the program, it exits by that signal once main has returned.

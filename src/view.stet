@@ -266,6 +266,8 @@ fn draw(edit frame: Frame, app: App, look: Look) {
 }
 
 fn save(edit app: App, file: Path) {
+  claim identical(app.week, old app.week)
+
   week = app.week else return
   week_file.write(file, week, app.on_file) catch e {
     app.unsaved = e.reason
@@ -275,9 +277,19 @@ fn save(edit app: App, file: Path) {
   (app.on_file, app.unsaved) = (week, none)
 }
 
-fn show_at_size(edit app: App, look: Look, file: Path?, columns: Size, rows: Size) {
+fn show_at_size(
+  edit app: App,
+  look: Look,
+  file: Path?,
+  is_stalled: Bool,
+  columns: Size,
+  rows: Size,
+) {
   // A key is judged by the terminal's real size.
   claim before press(_, _, is_in_sight) { is_in_sight == (columns >= 72 and rows >= 22) }
+
+  // The day goes on only while it can be seen.
+  claim before App.advance(_) { columns >= 72 and rows >= 22 and not is_stalled }
 
   // A week that has changed is written as it now is, and nothing else ever is.
   claim (week_file.write called) == (file is not none and app.week != old app.week)
@@ -309,7 +321,7 @@ fn show_at_size(edit app: App, look: Look, file: Path?, columns: Size, rows: Siz
   })
 
   if app.stage is :playing and ui.every("tick", 1s / flight.ticks_per_second) {
-    if fits { app.advance() } else { app.pause() }
+    if fits and not is_stalled { app.advance() } else { app.pause() }
   }
 
   // Only the two handlers above change the week. It's written before the change can be seen.
@@ -322,9 +334,10 @@ fn show_at_size(edit app: App, look: Look, file: Path?, columns: Size, rows: Siz
   }
 }
 
-// This runs again after every key or timer, so it changes the state only inside a handler. `file`
-// is where the week is kept.
-pub fn show(edit app: App, look: Look, file: Path? = none) {
+// This runs again after every key or timer, so it changes the state only for an event. `file`
+// is where the week is kept, and `is_stalled` is whether the terminal is keeping a frame waiting,
+// or has just done so.
+pub fn show(edit app: App, look: Look, file: Path? = none, is_stalled: Bool = false) {
   // Only a key starts a new day or week, buys, takes back, asks, plays on or quits, or else the
   // claims on `press` could be bypassed.
   claim never uses App.new except [press]
@@ -335,5 +348,7 @@ pub fn show(edit app: App, look: Look, file: Path? = none) {
   claim never uses App.carry_on except [press]
   claim never uses ui.quit except [press]
 
-  ui.with_size((columns, rows) => show_at_size(edit app, look, file, columns, rows))
+  // This comes before the keys, so that a stall that's over doesn't undo a P.
+  if is_stalled { app.pause() }
+  ui.with_size((columns, rows) => show_at_size(edit app, look, file, is_stalled, columns, rows))
 }
