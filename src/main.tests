@@ -177,3 +177,18 @@ test "once the terminal takes output again, one P plays on, even if it froze in 
   screen = screen_after_freeze(200ms, 3s, until: 4500ms)
   expect screen.contains("Morning break") and not screen.contains("Paused")
 }
+
+test "a week with more saves than a day can give is named and left untouched" {
+  run_as_written()
+  (rows, panes, in_hand) = each(
+    ([(0, 60, 0)][..], 0, 60),
+    ([(19, 34, 0)][..], 19, 34),
+    ([(19, 5, 0), (19, 34, 0)][..], 19, 39),
+  )
+  contents = weeks.file_with(rows, panes, in_hand, 0)
+  io.save("cheat", contents)
+  Env.arguments = ["--week", "cheat"]
+  Stdin.after(100ms, "q")
+  expect main() == 1 and Log.lines.any(line => line.contains("cheat"))
+  expect io.read_text("cheat") == contents
+}

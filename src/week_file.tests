@@ -1,6 +1,6 @@
 import sim
 import system { FakeDisk }
-import ./weeks
+import ./weeks { file_with }
 import ./window { Pane, Window }
 
 with Fs, Disk, FileInfo, FileControl = FakeDisk.new()
@@ -31,13 +31,6 @@ test "any week comes back as it was written, hole for hole" (monday: u32, days: 
   }
 }
 
-// Each row has a day's panes, saves and purchases.
-fn file_with(rows: [(Int, Int, Int)], panes: Int, in_hand: Int, best: Int) -> Text {
-  days = rows.map(row => "\{\"panes\":{row.0},\"saves\":{row.1},\"bought\":{row.2}}").join(",")
-  whole = List.filled_by(19, pane => "{pane >= 19 - panes}").join(",")
-  "\{\"monday\":1,\"rows\":[{days}],\"rose\":\{\"whole\":[{whole}]},\"in_hand\":{in_hand},\"best\":{best}}"
-}
-
 const good = file_with([(6, 4, 1), (3, 4, 0)], 3, 5, 0)
 const to_thursday = [(9, 1, 0), (8, 1, 0), (7, 1, 0), (6, 1, 0)]
 
@@ -49,6 +42,13 @@ test "a file in this format opens" {
   expect open("w", 0) == week
   io.save("w", file_with(to_thursday + [(5, 0, 0)], 5, 4, 5))
   expect open("w", 0).is_over()
+}
+
+test "a perfect day opens, and so does a week from when U could reach an earlier evening" {
+  io.save("w", file_with([(19, 33, 0)], 19, 33, 0))
+  expect open("w", 0).in_hand == 33
+  io.save("w", file_with([(13, 17, 3), (4, 0, 0)], 4, 8, 0))
+  expect open("w", 0).in_hand == 8
 }
 
 fn expect_refused(contents: [u8]) {

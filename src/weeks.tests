@@ -26,3 +26,10 @@ pub fn after_monday(day: u32, holes: [window.Pane], saves: Int) -> Week {
 
 // The holes are the center, the inner ones at 2 and 8 o'clock, and the outer ones at 2, 6 and 11.
 pub fn usual_monday() -> Week { after_monday(7, [0, 2, 5, 9, 13, 18], 17) }
+
+// What a file could hold. Each row has a day's panes, saves and purchases.
+pub fn file_with(rows: [(Int, Int, Int)], panes: Int, in_hand: Int, best: Int) -> Text {
+  days = rows.map(row => "\{\"panes\":{row.0},\"saves\":{row.1},\"bought\":{row.2}}").join(",")
+  whole = List.filled_by(19, pane => "{pane >= 19 - panes}").join(",")
+  "\{\"monday\":1,\"rows\":[{days}],\"rose\":\{\"whole\":[{whole}]},\"in_hand\":{in_hand},\"best\":{best}}"
+}
