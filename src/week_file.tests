@@ -1,5 +1,6 @@
 import sim
 import system { FakeDisk }
+import ./children
 import ./weeks { file_with }
 import ./window { Pane, Window }
 
@@ -132,4 +133,21 @@ test "a write that's cut short leaves the week as it was just before or just aft
   Disk.restart(each(0..10))
   found = open("w", 0)
   expect found == after or (found == before and not was_written)
+}
+
+test "any day of a file may have a save for each of its kicks that's bound for a pane, and no more" {
+  day = each(0..5)
+  threats =
+    children.plan_day(1 + day).count(kick => kick.ball.path().any(ball => ball.contact is :pane(_)))
+  panes = each(1, 19)
+  for saves in -1..=100 {
+    rows = List.filled_by(5, index => (panes, if index == day { saves } else { 2 }, 0))
+    contents = file_with(rows, panes, saves + 8, panes)
+    if 0 <= saves <= threats {
+      io.save("w", contents)
+      expect open("w", 0).rows[day].saves == saves
+    } else {
+      expect_refused(contents)
+    }
+  }
 }
