@@ -104,7 +104,8 @@
   day counts for nothing. If FILE exists, `--seed` is ignored.
 - If FILE can't be read or created, or doesn't hold a complete week whose totals add up, it's named
   on standard error and left untouched, and the exit status is 1. That includes a week that breaks
-  the rules above, such as one with a pane that was bought before it could be paid for.
+  the rules above, such as one with a pane that was bought before it could be paid for, or with more
+  than 33 saves in a day.
 - If a later write fails, play goes on, and the final view and the week's view say "Not saved" until
   one succeeds.
 - A write fails, and leaves FILE untouched, if FILE holds anything but the week that this run last read

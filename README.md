@@ -111,7 +111,8 @@ instant between the game's last check and its replacing FILE is lost.
 And in a week:
 
 - Your saves in hand are always the week's saves less 3 for each pane bought, and never below 0.
-  That holds of any week that's accepted from a file, too.
+  That holds of any week that's accepted from a file, too, and no such week has more than 33 saves in
+  a day. That play never gives more is tested, and checked as each day ends.
 - G, U and B work only in the week's view, and only while the terminal is large enough to show it.
 - Only G fills a hole, and only the marked one. It does so exactly when the week isn't over, there's
   a hole, you have at least 3 saves, and fewer than 4 panes were set that evening.

@@ -67,7 +67,7 @@ type Step = buy | take_back | move
 data Evening { steps: [Step; 8], hit_next_day: [Pane; 4] }
 
 test "after any steps, the week is as if the panes that were taken back had never been bought" (
-  saves: week.Saves,
+  saves: weeks.Saves,
   evenings: [Evening; 4],
   quits_after: week.Bought,
 ) {

@@ -76,7 +76,7 @@ test "all of a week's text fits beside the window" {
   var week = Week.new(4294967290)
   for _ in 0..5 {
     var texts = Refusal.all.map(refusal => week_report(week, 18, refusal))
-    week.end_day(weeks.with_holes(1), 60)
+    week.end_day(weeks.with_holes(1), 33)
     texts.extend([week_report(week, 18, none), report(Yard.new(), 4294967295, week)])
     for text in texts {
       expect text.lines().size < 22  // The last row is for "Not saved".

@@ -33,6 +33,7 @@ pub table Period | title: Str      | kicks: Size | threats: Size | gap: Int | ru
 }
 
 pub const kicks_per_day = Period.all.sum(period => period.kicks)
+pub const threats_per_day = Period.all.sum(period => period.threats)
 
 const rushed_gap = 32
 

@@ -668,7 +668,7 @@ type Evenings = List<Evening> where it.size <= 25
 
 test "whatever is pressed, and however I come back, each new pane costs 3 saves" (
   holes: week.Panes,
-  saves: week.Saves,
+  saves: weeks.Saves,
   steps: Evenings,
 ) {
   var player = from_new_file(weeks.after([(min(holes, 18), saves)]))

@@ -34,6 +34,8 @@ pub type Week {
   pub readonly in_hand: Size,
   pub readonly best: Panes,
 }
+  // Only a kick that's bound for a pane can be saved.
+  claim every row in @rows { row.saves <= children.threats_per_day }
   // Every new pane is paid for, and none on credit.
   claim @in_hand == unspent(@rows)
   claim every days in 0..@rows.size { unspent(@rows[..days]) >= 0 }
@@ -76,6 +78,7 @@ pub fn Week.is_over(self) -> Bool {
 }
 
 pub fn Week.end_day(edit self, survivors: Window, saves: Saves) {
+  require saves <= children.threats_per_day
   proved require not @is_over()
   proved require survivors.is_part_of(@rose) and survivors.whole_count() <= @rose.whole_count()
   claim @rose == survivors and @in_hand == old @in_hand + saves and @monday == old @monday
