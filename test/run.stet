@@ -25,7 +25,9 @@ fn start(command: Command) -> exec.Child {
     output: :terminal,
     rows: 24,
     columns: 80,
+    error: :terminal,
     input_permit: exec.any_input(),
+    settings: [exec.EnvVar { name: "COLORTERM", value: "truecolor" }],
   }
 
   :started(child) = exec.start(command, options) else panic("it didn't start")
@@ -55,10 +57,7 @@ fn play_a_day() {
   }
 
   terminal.add("y".bytes)
-
-  // Read to the end, since it can't end while the terminal's buffer is full.
-  while tasks.limit_waits(10s, () => terminal.next()) is not none {}
-  if not exec.wait_for_end(child) is :exited(0) { panic("it didn't end cleanly") }
+  _ = expect_exit(child, terminal, 0)
 }
 
 // Monday ended with 6 holes and 17 saves.
@@ -113,8 +112,54 @@ fn take_back_a_pane() {
   })
 }
 
+// Reads to the end, since the program can't end while the terminal's buffer is full. Returns what
+// it printed.
+fn expect_exit(child: exec.Child, terminal: net.Conn, expected: Int) -> List<u8> {
+  var printed = List<u8>()
+  while tasks.limit_waits(10s, () => terminal.next()) is some(output) { printed.append(output) }
+  if not (exec.wait_for_end(child) is :exited(code) and code == expected) {
+    panic("it didn't exit with {expected}")
+  }
+
+  printed
+}
+
+// The terminal isn't read for long enough that its buffer fills, and the first ball would arrive.
+fn freeze_the_terminal() {
+  child = start("{program()} --seed 2")
+  terminal = Exec.stream(child, :input) else panic("it has no terminal")
+  var screen = tui.Pane.new(80, 24, 0)
+  wait_for(terminal, edit screen, "KEEPER OF THE ROSE WINDOW")
+  terminal.add("\r".bytes)
+  wait_for(terminal, edit screen, "Morning break")
+  _ = tasks.sleep(10s)
+  wait_for(terminal, edit screen, "Paused")
+  if not screen.frame(0).text().contains("Panes 19/19") { panic("a pane broke unseen") }
+  terminal.add("p".bytes)
+  wait_for(terminal, edit screen, "Marta breaks a pane!")
+  terminal.add("qy".bytes)
+  _ = expect_exit(child, terminal, 0)
+}
+
+// The purchase and the key that leaves arrive together.
+fn leave_a_changed_file(key: Str, code: Int) {
+  io.save("saves/w", after_monday())
+  child = start("{program()} --week saves/w")
+  terminal = Exec.stream(child, :input) else panic("it has no terminal")
+  var screen = tui.Pane.new(80, 24, 0)
+  wait_for(terminal, edit screen, "KEEPER OF THE ROSE WINDOW")
+  io.save("saves/w", "hello")
+  terminal.add("\rg{key}".bytes)
+  printed = expect_exit(child, terminal, code)
+  if not printed.contains(`the week wasn't saved: "saves/w"`) { panic("it didn't say so") }
+  if io.read_text("saves/w") != "hello" { panic("it overwrote the file") }
+}
+
 fn main() {
   play_a_day()
   keep_a_week()
   take_back_a_pane()
+  leave_a_changed_file("q", 1)
+  leave_a_changed_file("\x03", 130)
+  freeze_the_terminal()
 }
