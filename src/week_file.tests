@@ -1,5 +1,6 @@
 import sim
 import system { FakeDisk }
+import tasks
 import ./children
 import ./weeks { file_with }
 import ./window { Pane, Window }
@@ -115,6 +116,23 @@ test "a file that can't be read or can't grow is left alone, and isn't said to h
   Fs.denied = ["w"]
   expect write("w", Week.new(2), week) fails io.Error { reason: :denied, .. }
   expect Fs.files["w"] == json.encode(week).bytes
+}
+
+test "a run that's stopped in its turn holds up another for only ten seconds" {
+  run_as_written()
+  week = open("w", 1)
+  start = Clock.monotonic()
+  _ = tasks.all(
+    () => io.update("w", _ => {
+      _ = tasks.sleep(1m)
+      json.encode(week).into_bytes()
+    }),
+    () => {
+      _ = tasks.sleep(1s)
+      expect write("w", Week.new(2), week) fails io.Error { reason: :busy, .. }
+      expect Clock.monotonic() - start < 12s
+    },
+  )
 }
 
 test "a write that's cut short leaves the week as it was just before or just after" {
