@@ -6,6 +6,9 @@
   where G can still add to its Bought, up to the 4. U can't take back what was bought before.
 - **Should a signal, or closing the terminal, try a failed write again too?** It doesn't, and prints
   nothing, since rule 16 is about keys. So it still drops what's "Not saved".
+- **Should a run write over its own failed write?** It doesn't, since that wasn't "successfully"
+  written. If a failing disk reports an error just after FILE was replaced, each later write says that
+  the file has changed. A new run carries on from the week that's there.
 
 ## Rules that must always hold
 1. A ball never bends to beat me. Its flight follows from its kick, its spin and its bounces, and
@@ -112,9 +115,9 @@
   or successfully wrote. Play goes on with this run's own week, and the warning is "Not saved: the file
   has changed". Each write checks afresh, and creates FILE if it's missing. It's the week that counts,
   and not how its JSON is laid out. A FILE that can't be read gets the plain "Not saved".
-- Runs take turns to write, so of two that write at once, the second gets that warning. A write that
-  has waited 10 s for its turn fails. Of two runs that both start with no FILE, the second carries on
-  with the first one's week.
+- Runs take turns to write, so of two that write different weeks at once, one succeeds and the other
+  gets that warning. A write that has waited 10 s for its turn fails. Of two runs that both start with
+  no FILE, the second carries on with the first one's week.
 - If the last write failed, leaving by Q, Y or Ctrl-C tries once more, by the same rule, and asks
   nothing. If that fails too, standard error says that the week wasn't saved, with FILE's name and the
   reason, once the terminal is restored. The exit status is then 1, or still 130 for Ctrl-C.

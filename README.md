@@ -131,7 +131,7 @@ And in a week:
 - While the game is on the screen, it tries to write the week whenever that changes, and at no other
   time. A write that succeeds has the week as it then is. After one that fails, the week counts as
   unsaved until one succeeds.
-- When you leave, the week as it stands is written once more exactly if it's unsaved. If that fails, a
+- When you leave, the week as it stands gets one more try exactly if it's unsaved. If that fails, a
   message is printed and the exit status isn't 0. The message's words, and that leaving by a key isn't
   taken for a signal, are only tested.
 - If FILE is as the game wrote it, coming back gives you just that week.

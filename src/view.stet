@@ -348,6 +348,9 @@ pub fn show(edit app: App, look: Look, file: Path? = none, is_stalled: Bool = fa
   claim never uses App.carry_on except [press]
   claim never uses ui.quit except [press]
 
+  // Nor does the day go on anywhere else.
+  claim never uses App.advance except [show_at_size]
+
   // This comes before the keys, so that a stall that's over doesn't undo a P.
   if is_stalled { app.pause() }
   ui.with_size((columns, rows) => show_at_size(edit app, look, file, is_stalled, columns, rows))

@@ -118,6 +118,15 @@ test "a file that can't be read or can't grow is left alone, and isn't said to h
   expect Fs.files["w"] == json.encode(week).bytes
 }
 
+test "a write that fails at its last sync may be in the file, which then counts as changed" {
+  known = open("w", 1)
+  Disk.syncs_before_failure = 1
+  expect write("w", Week.new(2), known) fails io.Error { reason: :other, .. }
+  Disk.syncs_before_failure = none
+  expect write("w", Week.new(3), known) fails io.Error { reason: :changed, .. }
+  expect open("w", 0) == Week.new(2)
+}
+
 test "a run that's stopped in its turn holds up another for only ten seconds" {
   run_as_written()
   week = open("w", 1)
