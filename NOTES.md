@@ -1,15 +1,5 @@
 # Notes
 
-## Open questions
-- **Does a day that I begin and then leave close the evening before it?** It doesn't. An unfinished
-  day counts for nothing, and FILE doesn't record that it began. So a new run is back at that evening,
-  where G can still add to its Bought, up to the 4. U can't take back what was bought before.
-- **Should a signal, or closing the terminal, try a failed write again too?** It doesn't, and prints
-  nothing, since rule 16 is about keys. So it still drops what's "Not saved".
-- **Should a run write over its own failed write?** It doesn't, since that wasn't "successfully"
-  written. If a failing disk reports an error just after FILE was replaced, each later write says that
-  the file has changed. A new run carries on from the week that's there.
-
 ## Rules that must always hold
 1. A ball never bends to beat me. Its flight follows from its kick, its spin and its bounces, and
    only my own hands can change it.
@@ -31,7 +21,7 @@
 12. A purchase, and then U straight after it, leave the week just as it was before the purchase.
 13. One press of U takes back one pane at most.
 14. A finished day's Panes and Saves never change, nor does an evening's Bought once the next day has
-    begun.
+    begun. But leaving that day unfinished puts me back at the evening before, where G still works.
 15. A run never overwrites a week that it hasn't read or written.
 16. When I leave by a key, either my week as it stands has been written, or I'm told that it wasn't.
 
@@ -101,7 +91,8 @@
   result is the panes that are left. G, U and Enter then do nothing and aren't offered, though the
   marker still moves. B, only there, sets up a new week from the number after the last day played, and
   keeps the best result.
-- While the terminal is too small to show the week's view, only Q and Ctrl-C work there.
+- While the terminal is too small to show the week's view, only Q and Ctrl-C work there. Enter still
+  works at the opening and final views, and R at a final view without `--week`.
 - FILE is written when a week begins, the moment a day ends and after each pane that's bought or
   taken back, and at no other time but on leaving, as below. A write is all or nothing. An unfinished
   day counts for nothing. If FILE exists, `--seed` is ignored.
@@ -121,3 +112,5 @@
 - If the last write failed, leaving by Q, Y or Ctrl-C tries once more, by the same rule, and asks
   nothing. If that fails too, standard error says that the week wasn't saved, with FILE's name and the
   reason, once the terminal is restored. The exit status is then 1, or still 130 for Ctrl-C.
+- A signal doesn't try a failed write again.
+- A write that reported an error doesn't count as this run's, even if it reached FILE.
