@@ -1,4 +1,5 @@
 // Stand-ins for a person at the keys.
+import ./app { App }
 import ./children
 import ./flight { Ball }
 import ./game { Game }
@@ -63,4 +64,19 @@ pub fn Player.play(self, seed: Int) -> Game {
   }
 
   day
+}
+
+// Plays a real day, as the program would, and stops partway.
+pub fn Player.play_until(self, seed: u32, is_time: fn(Game) -> Bool) -> App {
+  var app = App.new(seed, :playing)
+  while not is_time(app.day) {
+    if @command(app.day) is some(command) { app.obey(command) }
+    app.advance()
+  }
+
+  app
+}
+
+pub fn Player.play_to_tick(self, seed: u32, tick: Int) -> App {
+  @play_until(seed, day => day.tick >= tick)
 }

@@ -1,4 +1,4 @@
-// Reads the rose window off a screen as a player would, in either look, and stages days to show.
+// Reads the text and the window off a screen as a player would, and stages days to show.
 import math { tau }
 import vectors { vec2, vec3 }
 import extra/tui { Frame }
@@ -106,4 +106,32 @@ pub fn marked_on_card(frame: Frame) -> Pane? {
   }
 
   none
+}
+
+pub fn is_question(screen: Str) -> Bool {
+  screen.contains("Leave this day unfinished?") and screen.contains("Y to quit, P to play on.")
+}
+
+pub fn number_after(label: Str, screen: Str) -> Int? {
+  (_, rest) = screen.cut_text(label)
+  (try (try rest).words().first()).to_int()
+}
+
+// Reads each row of the week's view, as panes, saves and bought.
+pub fn rows_on(screen: Str) -> List<(Int, Int, Int)> {
+  ["Monday", "Tuesday", "Wednesday", "Thursday", "Friday"].filter_map(name => {
+    numbers =
+      (try screen.cut_text("{name} ").1).words().list()[..3].filter_map(word => word.to_int())
+    (numbers[0], numbers[1], numbers[2])
+  })
+}
+
+pub fn has_totals(screen: Str, panes: Int, in_hand: Int) -> Bool {
+  number_after("Panes now", screen) == panes and number_after("Saves in hand", screen) == in_hand
+}
+
+pub fn is_over(screen: Str, result: Int, best: Int) -> Bool {
+  screen.contains("The week is over")
+    and number_after("Result", screen) == result
+    and number_after("Best result", screen) == best
 }

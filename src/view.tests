@@ -1,93 +1,66 @@
-// A Session runs the view with no terminal.
 import io
 import json
 import system { FakeDisk }
 import vectors { vec2, vec3 }
-import ./players
+import ./players { Player }
 import ./scenery
-import ./screens
+import ./screens { has_totals, is_over, is_question, number_after, rows_on }
+import ./sessions {
+  Session, at_week, escape, from_file, from_new_file, in_play, left, right, smallest_size, up,
+  usual_size,
+}
 import ./shot
 import ./week { Week }
 import ./weeks
 
 with Fs, Disk, FileInfo, FileControl = FakeDisk.new()
 
-const left = "\x1b[D"
-const right = "\x1b[C"
-const up = "\x1b[A"
-const escape = "\x1b"
-
-type Player { app: App, session: ui.Session, look: Look = :glyphs, file: Path? = none }
-
-fn Player.new(columns: Int = 80, rows: Int = 24) -> Player {
-  Player { app: App.new(1, :playing), session: ui.Session.new((columns, rows)) }
-}
-
-// Types the keys, lets some ticks go by, and returns the text on the screen.
-fn Player.play(edit self, keys: Str, ticks: Int = 0) -> Text {
-  @session.send_keys(keys)
-  var frame = @render()
-  for _ in 0..ticks {
-    @session.advance(1s / 30)
-    frame = @render()
-  }
-
-  frame.text()
-}
-
-fn Player.render(edit self) -> Frame {
-  @session.render((edit provider) => with ui.View = edit provider { show(edit @app, @look, @file) })
-}
-
-fn is_question(screen: Str) -> Bool {
-  screen.contains("Leave this day unfinished?") and screen.contains("Y to quit, P to play on.")
-}
-
 test "the screen has the score and the keys" {
-  var player = Player.new()
-  screen = player.play("")
+  var session = in_play()
+  screen = session.play("")
   expect screen.contains("Morning break") and screen.contains("Panes 19/19  Saves 0")
   expect screen.contains("C catch")
 }
 
 test "the arrows or WASD move the keeper, even with Caps Lock on" {
-  var player = Player.new()
-  _ = player.play(each(left + up, "aw", "AW"), 13)
-  expect player.app.day.keeper.x == -96 and player.app.day.keeper.y == 720
+  var session = in_play()
+  _ = session.play(each(left + up, "aw", "AW"), 13)
+  expect session.app().day.keeper.x == -96 and session.app().day.keeper.y == 720
 }
 
 test "each hand's keys catch, punch and dive" {
   (keys, pose) = each(("cl ", keeper.Pose.catching), ("xk", :punching), ("zj", :diving))
   for key in keys.chars {
-    var player = Player.new()
-    _ = player.play("{key}")
-    expect player.app.day.keeper.pose == pose
+    var session = in_play()
+    _ = session.play("{key}")
+    expect session.app().day.keeper.pose == pose
   }
 }
 
 test "a broken pane is announced and counted" {
-  var player = Player.new(72, 22)
-  while player.app.day.yard.rose.whole_count() == 19 { player.app.advance() }
-  screen = player.play("")
+  var session = in_play(smallest_size)
+  session.skip(until: app => app.day.yard.rose.whole_count() < 19)
+  screen = session.play("")
   expect screen.contains(" breaks a pane! ") and screen.contains("Panes 18/19")
 }
 
 test "the instructions stay up until Enter, and then advice does until the first kick" {
-  var player = Player { ..Player.new(), app: App.new(1) }
-  expect player.play("pcr", 3).contains("KEEPER OF THE ROSE WINDOW") and player.app.day.tick == 0
-  expect player.play("\r", 3).contains("Follow the shadow") and player.app.day.tick == 3
-  while player.app.day.yard.shots.is_empty() { player.app.advance() }
-  expect not player.play("").contains("Follow the shadow")
+  var session = Session.new(App.new(1))
+  expect session.play("pcr", 3).contains("KEEPER OF THE ROSE WINDOW")
+    and session.app().day.tick == 0
+  expect session.play("\r", 3).contains("Follow the shadow") and session.app().day.tick == 3
+  session.skip(until: app => not app.day.yard.shots.is_empty())
+  expect not session.play("").contains("Follow the shadow")
 }
 
 test "the final view outlasts stray keys, and leads to the same day or the next" {
-  var player = Player.new()
-  while player.app.stage is :playing { player.app.advance() }
-  expect player.play("cxz p" + left, 3).contains("of 19 panes survived")
+  var session = in_play()
+  session.skip(until: app => app.stage is not :playing)
+  expect session.play("cxz p" + left, 3).contains("of 19 panes survived")
 
   (key, seed) = each(("r", u32(1)), ("\r", 2))
-  expect player.play(key).contains("Panes 19/19  Saves 0")
-  expect player.app.day.kicks == children.plan_day(seed)
+  expect session.play(key).contains("Panes 19/19  Saves 0")
+  expect session.app().day.kicks == children.plan_day(seed)
 }
 
 test "no key throws the day away, during play or a pause" {
@@ -95,169 +68,164 @@ test "no key throws the day away, during play or a pause" {
   while start.day.yard.rose.whole_count() == 19 { start.advance() }
   if each(false, true) { start.pause() }
   for key in "abcdefghijklmnopqrstuvwxyzR0 \r\t\x7f".chars {
-    var player = Player { app: start, session: ui.Session.new((72, 22)) }
-    expect player.play("{key}").contains("Panes 18/19")
-    expect player.app.seed == 1 and player.app.day.tick == start.day.tick
-    expect player.app.day.yard == start.day.yard and not player.session.has_quit()
+    var session = Session.new(start, smallest_size)
+    expect session.play("{key}").contains("Panes 18/19")
+    expect session.app().seed == 1 and session.app().day.tick == start.day.tick
+    expect session.app().day.yard == start.day.yard and not session.has_quit()
   }
 }
 
 test "a pause stops the balls and the keeper" {
-  var player = Player.new()
-  expect player.play("pa", 3).contains("Paused") and player.app.day.tick == 0
-  expect not player.play("p", 3).contains("Paused") and player.app.day.tick == 3
-  expect player.app.day.keeper.x == 0
+  var session = in_play()
+  expect session.play("pa", 3).contains("Paused") and session.app().day.tick == 0
+  expect not session.play("p", 3).contains("Paused") and session.app().day.tick == 3
+  expect session.app().day.keeper.x == 0
 }
 
 test "play waits while the terminal is too small" {
   (columns, rows) = each((71, 24), (80, 21), (1, 1), (0, 0))
-  var player = Player.new(columns, rows)
-  screen = player.play("", 3)
-  expect player.app.day.tick == 0 and (columns < 2 or screen.contains("72 by 22"))
-  player.session.resize((72, 22))
-  expect player.play("").contains("Paused")
+  var session = in_play((columns, rows))
+  screen = session.play("", 3)
+  expect session.app().day.tick == 0 and (columns < 2 or screen.contains("72 by 22"))
+  session.resize(smallest_size)
+  expect session.play("").contains("Paused")
 }
 
 // On day 2, the player has pressed Enter, waited ten seconds and pressed Q.
-fn asked(columns: Int = 80, rows: Int = 24) -> Player {
-  var player = Player { ..Player.new(columns, rows), app: App.new(2) }
-  _ = player.play("\r")
-  for _ in 0..300 { player.app.advance() }
-  expect is_question(player.play("q")) and not player.session.has_quit()
-  player
+fn asked(size: (Int, Int) = usual_size) -> Session {
+  var session = Session.new(App.new(2), size)
+  _ = session.play("\r")
+  session.skip(until: app => app.day.tick == 300)
+  expect is_question(session.play("q")) and not session.has_quit()
+  session
 }
 
 test "Q stops the day and asks, and Y then quits" {
-  var player = asked()
-  screen = player.play("")
+  var session = asked()
+  screen = session.play("")
   expect screen.lines()[0].contains("Panes 18/19")
-  expect player.play("", 300) == screen and not player.session.has_quit()
-  _ = player.play(each("y", "Y"))
-  expect player.session.has_quit()
+  expect session.play("", 300) == screen and not session.has_quit()
+  _ = session.play(each("y", "Y"))
+  expect session.has_quit()
 }
 
 test "stray keys don't answer the question, and aren't remembered" {
-  var player = asked()
-  expect is_question(player.play("q".repeat(20) + "awcxz r")) and not player.session.has_quit()
-  expect not is_question(player.play("n"))
-  while player.app.stage is :playing {
-    expect player.app.day.keeper == keeper.Keeper.new()
-    player.app.advance()
-  }
+  var session = asked()
+  expect is_question(session.play("q".repeat(20) + "awcxz r")) and not session.has_quit()
+  expect not is_question(session.play("n"))
+  session.skip(until: app => {
+    expect app.day.keeper == keeper.Keeper.new()
+    app.stage is not :playing
+  })
 
-  screen = player.play("")
-  expect screen.contains(" 4 of 19 panes survived") and not player.session.has_quit()
+  screen = session.play("")
+  expect screen.contains(" 4 of 19 panes survived") and not session.has_quit()
   expect number_after("Saves", screen) == 0 and number_after("Well left", screen) == 45
-  expect player.app.day == played(2, :idler, player.app.day.tick).day
-  _ = player.play("q")
-  expect player.session.has_quit()
+  expect session.app().day == Player.idler.play_to_tick(2, session.app().day.tick).day
+  _ = session.play("q")
+  expect session.has_quit()
 }
 
 test "P, Esc, Enter or N plays on from just where the day stopped" {
-  var player = Player { ..Player.new(), app: played(2, :idler, 280) }
-  before = player.play("awz", 3)
-  app = player.app
+  var session = Session.new(Player.idler.play_to_tick(2, 280))
+  before = session.play("awz", 3)
+  app = session.app()
   expect app.day.keeper.pose is :diving and app.day.yard.shots.any(each => each.ball() is not none)
-  expect is_question(player.play("q", 30))
-  expect player.play(each("p", "P", escape, "\r", "n", "N")) == before and player.app == app
-  _ = player.play("", 3)
-  expect player.app.day.tick == app.day.tick + 3 and not player.session.has_quit()
+  expect is_question(session.play("q", 30))
+  expect session.play(each("p", "P", escape, "\r", "n", "N")) == before and session.app() == app
+  _ = session.play("", 3)
+  expect session.app().day.tick == app.day.tick + 3 and not session.has_quit()
 }
 
 test "Y and N do nothing in play or a pause, and the question takes a pause's place" {
-  var player = Player.new()
-  expect not is_question(player.play("yn", 3)) and player.app.day.tick == 3
-  expect player.play("pyn", 3).contains("Paused") and player.app.day.tick == 3
-  screen = player.play("Q", 3)
-  expect is_question(screen) and not screen.contains("Paused") and player.app.day.tick == 3
-  expect not is_question(player.play(escape, 3)) and player.app.day.tick == 6
-  expect not is_question(player.play("y", 3)) and player.app.day.tick == 9
-  expect not player.session.has_quit()
+  var session = in_play()
+  expect not is_question(session.play("yn", 3)) and session.app().day.tick == 3
+  expect session.play("pyn", 3).contains("Paused") and session.app().day.tick == 3
+  screen = session.play("Q", 3)
+  expect is_question(screen) and not screen.contains("Paused") and session.app().day.tick == 3
+  expect not is_question(session.play(escape, 3)) and session.app().day.tick == 6
+  expect not is_question(session.play("y", 3)) and session.app().day.tick == 9
+  expect not session.has_quit()
 }
 
 test "in the opening and final views Y and N do nothing, and one Q quits" {
-  var player = Player { ..Player.new(), app: App.new(1, each(app.Stage.opening, :playing)) }
-  while player.app.stage is :playing { player.app.advance() }
-  screen = player.play("")
-  expect player.play("ynYN", 3) == screen and not player.session.has_quit()
-  _ = player.play(each("q", "Q"))
-  expect player.session.has_quit()
+  var session = Session.new(App.new(1, each(app.Stage.opening, :playing)))
+  session.skip(until: app => app.stage is not :playing)
+  screen = session.play("")
+  expect session.play("ynYN", 3) == screen and not session.has_quit()
+  _ = session.play(each("q", "Q"))
+  expect session.has_quit()
 }
 
 test "the question outlasts a resize, and can't be answered while it's out of sight" {
-  var player = asked(72, 22)
-  screen = player.play("")
-  player.session.resize((100, 30))
-  expect is_question(player.play("", 3))
-  player.session.resize((60, 20))
-  expect player.play(each("", "y", "n", "p", "\r", escape), 3).contains("press Q to quit")
-  player.session.resize((72, 22))
-  expect player.play("", 3) == screen and not player.session.has_quit()
+  var session = asked(smallest_size)
+  screen = session.play("")
+  session.resize((100, 30))
+  expect is_question(session.play("", 3))
+  session.resize((60, 20))
+  expect session.play(each("", "y", "n", "p", "\r", escape), 3).contains("press Q to quit")
+  session.resize(smallest_size)
+  expect session.play("", 3) == screen and not session.has_quit()
 }
 
 test "one Q quits while the terminal is too small" {
-  var player = Player.new()
-  _ = player.play(each("", "p", "q"))
-  player.session.resize(each((60, 20), (71, 24), (80, 21), (1, 1), (0, 0)))
-  _ = player.play("q")
-  expect player.session.has_quit()
+  var session = in_play()
+  _ = session.play(each("", "p", "q"))
+  session.resize(each((60, 20), (71, 24), (80, 21), (1, 1), (0, 0)))
+  _ = session.play("q")
+  expect session.has_quit()
 }
 
 test "Q asks as soon as the terminal is large enough again" {
-  var player = Player.new(60, 20)
-  _ = player.play("", each(0, 3))
-  player.session.resize((72, 22))
-  expect is_question(player.play("q")) and not player.session.has_quit()
+  var session = in_play((60, 20))
+  _ = session.play("", each(0, 3))
+  session.resize(smallest_size)
+  expect is_question(session.play("q")) and not session.has_quit()
 }
 
 // What a player can do around the question. `stray` is a key that means nothing in play either.
 type Step = q | y | n | p | esc | enter | stray | dive | wait | shrink | restore
 type Steps = List<Step> where it.size <= 30
 
-fn Player.act(edit self, step: Step) -> Text {
+fn take_step(edit session: Session, step: Step) -> Text {
   match step {
-    :q | :y | :n | :p => return @play(step.name)
-    :esc => return @play(escape)
-    :enter => return @play("\r")
-    :stray => return @play("r")
-    :dive => return @play("z")
-    :wait => return @play("", 2)
-    :shrink => @session.resize((60, 20))
-    :restore => @session.resize((72, 22))
+    :q | :y | :n | :p => return session.play(step.name)
+    :esc => return session.play(escape)
+    :enter => return session.play("\r")
+    :stray => return session.play("r")
+    :dive => return session.play("z")
+    :wait => return session.play("", 2)
+    :shrink => session.resize((60, 20))
+    :restore => session.resize(smallest_size)
   }
 
-  @play("")
+  session.play("")
 }
 
 test "a day that's in sight is lost only by Y, and only with the question on the screen" (
   steps: Steps,
 ) {
-  var player = Player.new(72, 22)
-  var screen = player.play("")
+  var session = in_play(smallest_size)
+  var screen = session.play("")
   for step in steps {
-    (seen, day) = (screen, player.app.day)
-    screen = player.act(step)
+    (seen, day) = (screen, session.app().day)
+    screen = take_step(edit session, step)
     is_leaving = match step {
       :y => is_question(seen)
       :q => seen.contains("press Q to quit")
       else => false
     }
 
-    expect player.session.has_quit() == is_leaving
+    expect session.has_quit() == is_leaving
     if is_leaving { return }
-    if is_question(seen) or is_question(screen) { expect player.app.day == day }
+    if is_question(seen) or is_question(screen) { expect session.app().day == day }
   }
 }
 
 // A real day, a moment before its end, when nothing is in front of the window. On the way the
 // keeper has made saves and needless touches, left balls alone and lost panes.
 fn day_near_its_end() -> App {
-  var app = App.new(1, :playing)
-  while app.day.next_kick() is not none or not app.day.yard.is_settled() {
-    if players.Player.follower.command(app.day) is some(command) { app.obey(command) }
-    app.advance()
-  }
-
+  var app = Player.follower.play_until(1, day => day.next_kick() is none and day.yard.is_settled())
   for _ in 0..60 {
     for command in screens.out_of_the_way { app.obey(command) }
     app.advance()
@@ -275,28 +243,23 @@ test "from play to the final view, the screen has the day's own panes and saves"
   saves = app.day.yard.shots.count(each => each.verdict() == :saved)
   for look in Look.all {
     for size in screens.sizes {
-      var player = Player { app, session: ui.Session.new(size), look }
+      var session = Session.new(app, size, look)
       for keys in ["", "p", "q"] {
-        screen = player.play(keys)
+        screen = session.play(keys)
         expect screen.lines()[0].trim_end().ends_with(" Panes {survivors.size}/19  Saves {saves}")
-        expect screens.panes_in_scene(player.render(), look, bar_rows: 1) == survivors
+        expect screens.panes_in_scene(session.render(), look, bar_rows: 1) == survivors
       }
 
-      player.app.carry_on()
-      while player.app.stage is :playing { player.app.advance() }
-      expect screens.panes_on_card(player.render(), look) == survivors
-      screen = player.play("")
+      _ = session.play("p")
+      session.skip(until: later => later.stage is not :playing)
+      expect screens.panes_on_card(session.render(), look) == survivors
+      screen = session.play("")
       expect screen.contains(" {survivors.size} of 19 panes survived")
       expect number_after("Saves", screen) == saves
       expect number_after("Well left", screen) == app.day.yard.count(:left)
       expect number_after("Needless touches", screen) == app.day.yard.count(:needless)
     }
   }
-}
-
-fn number_after(label: Str, screen: Str) -> Int? {
-  (_, rest) = screen.cut_text(label)
-  (try (try rest).words().first()).to_int()
 }
 
 // The keeper catches a ball that's bound for the eye if `x` is 0, and for the tracery if it's 0.8.
@@ -321,22 +284,11 @@ test "the top bar counts a save, and not a needless touch" {
   expect top_bar_after_catch(0.8).ends_with("Panes 19/19  Saves 0")
 }
 
-// Plays a real day, with a stand-in at the keys, up to this tick.
-fn played(seed: u32, stand_in: players.Player, tick: Int) -> App {
-  var app = App.new(seed, :playing)
-  while app.day.tick < tick {
-    if stand_in.command(app.day) is some(command) { app.obey(command) }
-    app.advance()
-  }
-
-  app
-}
-
 test "a ball that's still coming in when a period begins isn't hidden by the advice" {
-  app = played(115, :puncher, 1460)
+  app = Player.puncher.play_to_tick(115, 1460)
   expect app.day.yard.shots.last()?.ball() is some(ball) and ball.is_incoming()
-  var player = Player { app, session: ui.Session.new((72, 22)) }
-  screen = player.play("")
+  var session = Session.new(app, smallest_size)
+  screen = session.play("")
   expect screen.contains("When two come at once") and screen.contains("O")
 }
 
@@ -377,289 +329,230 @@ test "no notice covers the wall on a screen of any shape" (wider: u8, taller: u8
 }
 
 fn top_bar_of(app: App) -> Text {
-  var player = Player { app, session: ui.Session.new((72, 22)) }
-  player.play("").lines()[0]
+  var session = Session.new(app, smallest_size)
+  session.play("").lines()[0]
 }
 
 test "a ball that's left to break a pane isn't called well left as the glass falls" {
   // A ball breaks a pane in tick 2333, and an earlier one that hit stone lands in tick 2343.
-  app = played(10, :idler, 2343)
+  app = Player.idler.play_to_tick(10, 2343)
   expect app.recent.any(item => item.tick == 2333 and item.event is :shattered(..))
   expect app.recent.any(item => item.tick == 2343 and item.event is :left)
   expect top_bar_of(app).contains("breaks a pane!")
 }
 
 test "a ball that has just been saved isn't called well left" {
-  app = played(0, :catcher, 3754)
+  app = Player.catcher.play_to_tick(0, 3754)
   expect app.recent.any(item => item.tick == 3752 and item.event is :saved(_))
   expect app.recent.any(item => item.tick == 3754 and item.event is :left)
   expect top_bar_of(app).contains("Saved!")
 }
 
-// The player has pressed Enter at the opening view.
-fn at_week(week: Week, columns: Int = 80, rows: Int = 24) -> Player {
-  var player = Player { ..Player.new(columns, rows), app: App.for_week(week) }
-  expect player.play("").contains("KEEPER OF THE ROSE WINDOW")
-  expect player.play("\r").contains("THE SCHOOL WEEK")
-  player
-}
-
-// Plays the rest of a day, with a command before each tick, and returns the final view. To save
-// time, only the last ticks go through the view.
-fn Player.finish_day(edit self, command: Command? = none) -> Text {
-  while @app.stage is :playing {
-    if command is some(pressed) { @app.obey(pressed) }
-    if @app.day.kicks.any(kick => @app.day.tick < kick.tick + 175) {
-      @app.advance()
-    } else {
-      _ = @play("", 1)
-    }
-  }
-
-  @play("")
-}
-
-// Plays the next day from the week's view, and returns that view again.
-fn Player.play_day(edit self, command: Command? = none) -> Text {
-  _ = @play("\r")
-  _ = @finish_day(command)
-  @play("\r")
-}
-
-// Reads each row of the week's view, as panes, saves and bought.
-fn rows_on(screen: Str) -> List<(Int, Int, Int)> {
-  ["Monday", "Tuesday", "Wednesday", "Thursday", "Friday"].filter_map(name => {
-    numbers =
-      (try screen.cut_text("{name} ").1).words().list()[..3].filter_map(word => word.to_int())
-    (numbers[0], numbers[1], numbers[2])
-  })
-}
-
-fn Player.panes_shown(edit self) -> Set<Int> { screens.panes_on_card(@render(), @look) }
-
-fn is_over(screen: Str, result: Int, best: Int) -> Bool {
-  screen.contains("The week is over")
-    and number_after("Result", screen) == result
-    and number_after("Best result", screen) == best
-}
-
 test "a week has one window and five days, and B then begins another" {
-  var player = at_week(Week.new(8))
-  expect rows_on(player.play_day()) == [(5, 0, 0)]
-  expect player.play("\r").contains("Panes 5/19") and player.app.day.kicks == children.plan_day(9)
-  tuesday = player.finish_day()
+  var session = at_week(Week.new(8))
+  expect rows_on(session.play_day()) == [(5, 0, 0)]
+  expect session.play("\r").contains("Panes 5/19")
+    and session.app().day.kicks == children.plan_day(9)
+  tuesday = session.finish_day()
   expect tuesday.contains("Tuesday") and tuesday.contains("DAY 9")
   expect number_after("Well left", tuesday) == 57 and not tuesday.contains("again")
-  expect player.play("r", 3) == tuesday and not player.play("\r").contains("The week is over")
+  expect session.play("r", 3) == tuesday and not session.play("\r").contains("The week is over")
 
-  for _ in 0..3 { _ = player.play_day() }
-  friday = player.play("")
+  for _ in 0..3 { _ = session.play_day() }
+  friday = session.play("")
   expect rows_on(friday).map(row => row.0) == [5, 2, 1, 1, 1] and is_over(friday, 1, 1)
-  expect player.panes_shown() == Set.of([7]) and player.play("g\r", 3) == friday
+  expect session.panes_shown() == Set.of([7]) and session.play("g\r", 3) == friday
 
-  fresh = player.play("b")
-  expect rows_on(fresh) == [] and player.panes_shown().size == 19
+  fresh = session.play("b")
+  expect rows_on(fresh) == [] and session.panes_shown().size == 19
   expect fresh.contains("Monday, day 13") and number_after("Saves in hand", fresh) == 0
-  for _ in 0..3 { _ = player.play_day() }
-  wednesday = player.play("")
+  for _ in 0..3 { _ = session.play_day() }
+  wednesday = session.play("")
   expect rows_on(wednesday).map(row => row.0) == [5, 1, 0] and is_over(wednesday, 0, 1)
 }
 
 test "the final view counts one day's saves, and the week's view all that are in hand" {
-  var player = at_week(Week.new(7))
-  _ = player.play_day(:raise_hands)
-  expect player.play("\r").contains("Panes 6/19  Saves 0")
-  tuesday = player.finish_day(:raise_hands)
+  var session = at_week(Week.new(7))
+  _ = session.play_day(:raise_hands)
+  expect session.play("\r").contains("Panes 6/19  Saves 0")
+  tuesday = session.finish_day(:raise_hands)
   expect number_after("Saves", tuesday) == 3 and number_after("Needless touches", tuesday) == 2
-  screen = player.play("\r")
+  screen = session.play("\r")
   expect rows_on(screen) == [(6, 3, 0), (3, 3, 0)] and number_after("Saves in hand", screen) == 6
 }
 
 test "with no pane left, it takes 3 saves in hand to play on" {
   expect is_over(at_week(weeks.after([(5, 1), (9, 1), (19, 0)])).play(""), 0, 0)
-  var player = at_week(weeks.after([(5, 1), (9, 1), (19, 1)]))
+  var session = at_week(weeks.after([(5, 1), (9, 1), (19, 1)]))
   (keys, panes) = each(("", 0), ("g", 1))
-  expect player.play(keys).contains("Play Thursday")
-  expect player.play("\r").contains("Panes {panes}/19")
+  expect session.play(keys).contains("Play Thursday")
+  expect session.play("\r").contains("Panes {panes}/19")
 }
 
 test "until the week is over B does nothing, nor do the keys of play, and Q quits at once" {
-  var player = at_week(each(Week.new(1), weeks.after([(6, 17)])))
-  (screen, app) = (player.play(""), player.app)
-  expect player.play("brpynwscxz " + escape, 3) == screen and player.app == app
-  expect not player.session.has_quit()
-  _ = player.play("q")
-  expect player.session.has_quit()
+  var session = at_week(each(Week.new(1), weeks.after([(6, 17)])))
+  (screen, app) = (session.play(""), session.app())
+  expect session.play("brpynwscxz " + escape, 3) == screen and session.app() == app
+  expect not session.has_quit()
+  _ = session.play("q")
+  expect session.has_quit()
 }
 
 test "only Q works at a week's view that's out of sight" {
-  var player = at_week(weeks.after([each((6, 17), (19, 0))]))
-  app = player.app
-  player.session.resize((60, 20))
-  _ = player.play("gdb\r", 3)
-  expect player.app == app
-  _ = player.play("q")
-  expect player.session.has_quit()
+  var session = at_week(weeks.after([each((6, 17), (19, 0))]))
+  app = session.app()
+  session.resize((60, 20))
+  _ = session.play("gdb\r", 3)
+  expect session.app() == app
+  _ = session.play("q")
+  expect session.has_quit()
 }
 
-fn Player.marked(edit self) -> window.Pane? { screens.marked_on_card(@render()) }
-
 test "a pane that's bought counts like any other, and can break" {
-  var player = at_week(Week.new(7))
-  expect rows_on(player.play_day(:raise_hands)) == [(6, 3, 0)]
-  var shown = player.panes_shown()
+  var session = at_week(Week.new(7))
+  expect rows_on(session.play_day(:raise_hands)) == [(6, 3, 0)]
+  var shown = session.panes_shown()
   for _ in 0..13 {
-    if not player.play("").contains("outer, at 6 o'clock") { _ = player.play(right) }
+    if not session.play("").contains("outer, at 6 o'clock") { _ = session.play(right) }
   }
 
-  screen = player.play("g")
-  expect shown.add(13) and player.panes_shown() == shown and not screen.contains("Not enough")
+  screen = session.play("g")
+  expect shown.add(13) and session.panes_shown() == shown and not screen.contains("Not enough")
   expect screen.contains("7 of 19") and number_after("Saves in hand", screen) == 0
-  expect player.play("g").contains("Not enough saves") and player.panes_shown() == shown
+  expect session.play("g").contains("Not enough saves") and session.panes_shown() == shown
 
-  expect player.play("\r").contains("Panes 7/19")
-  tuesday = player.finish_day(:raise_hands)
+  expect session.play("\r").contains("Panes 7/19")
+  tuesday = session.finish_day(:raise_hands)
   expect number_after("Saves", tuesday) == 4 and number_after("Needless touches", tuesday) == 1
-  expect not player.panes_shown().has(13)
-  evening = player.play("\r")
+  expect not session.panes_shown().has(13)
+  evening = session.play("\r")
   expect rows_on(evening) == [(6, 3, 1), (3, 4, 0)] and number_after("Saves in hand", evening) == 4
   expect not evening.contains("Not enough")
 }
 
 test "the marker visits every hole, and wraps round" {
-  var player = at_week(weeks.after([(6, 17)]))
+  var session = at_week(weeks.after([(6, 17)]))
   key = each(right, "d", "D", left, "a", "A")
   for hole in if [left, "a", "A"].has(key) { [5, 4, 3, 2, 1, 0] } else { [1, 2, 3, 4, 5, 0] } {
-    _ = player.play(key)
-    expect player.marked() == hole
+    _ = session.play(key)
+    expect session.marked() == hole
   }
 }
 
 test "the glazier sets four panes an evening, and the marker moves on after each" {
-  var player = at_week(weeks.after([(6, 17)]))
-  _ = player.play(left + left)
+  var session = at_week(weeks.after([(6, 17)]))
+  _ = session.play(left + left)
   for hole in [5, 0, 1, 2] {
-    expect not player.play(each("g", "G")).contains("No more tonight") and player.marked() == hole
+    expect not session.play(each("g", "G")).contains("No more tonight") and session.marked() == hole
   }
 
-  screen = player.play("g")
+  screen = session.play("g")
   expect screen.contains("No more tonight") and number_after("Saves in hand", screen) == 5
-  expect rows_on(screen) == [(13, 17, 4)] and player.panes_shown() == screens.all_but([2, 3])
-  expect not player.play(right).contains("No more tonight")
+  expect rows_on(screen) == [(13, 17, 4)] and session.panes_shown() == screens.all_but([2, 3])
+  expect not session.play(right).contains("No more tonight")
 
-  _ = player.play_day()
-  tuesday = player.play("g")
+  _ = session.play_day()
+  tuesday = session.play("g")
   expect rows_on(tuesday)[1].2 == 1 and number_after("Saves in hand", tuesday) == 2
 }
 
 test "with a whole window there's no marker, and G says that there are no holes" {
-  var player = at_week(each(Week.new(1), weeks.after([(0, 33)])))
-  expect player.play(right + "g").contains("No holes") and player.marked() is none
+  var session = at_week(each(Week.new(1), weeks.after([(0, 33)])))
+  expect session.play(right + "g").contains("No holes") and session.marked() is none
   var mended = at_week(weeks.after([(1, 9)]))
   expect mended.play("gg").contains("No holes") and mended.marked() is none
 }
 
 test "G buys nothing after Friday, whatever is in hand" {
-  var player = at_week(weeks.after([(1, 6), (2, 6), (3, 6), (4, 6), (5, 6)]))
-  screen = player.play("")
+  var session = at_week(weeks.after([(1, 6), (2, 6), (3, 6), (4, 6), (5, 6)]))
+  screen = session.play("")
   expect number_after("Saves in hand", screen) == 30 and is_over(screen, 14, 14)
-  expect player.play("g") == screen
+  expect session.play("g") == screen
 }
 
 test "without a week, G and B do nothing at the final view" {
-  var player = Player { ..Player.new(), app: App.new(2, :playing) }
-  screen = player.finish_day()
+  var session = Session.new(App.new(2, :playing))
+  screen = session.finish_day()
   expect screen.contains(" 4 of 19 panes survived") and number_after("Well left", screen) == 45
-  expect number_after("Saves", screen) == 0 and player.play("gb", 3) == screen
-  expect player.play("r").contains("Panes 19/19") and player.app.seed == 2
+  expect number_after("Saves", screen) == 0 and session.play("gb", 3) == screen
+  expect session.play("r").contains("Panes 19/19") and session.app().seed == 2
   expect Fs.files.is_empty()
 }
 
-// Starts on the week in saves/w, as main does, and presses Enter.
-fn from_file(monday: u32 = 99) -> Player {
-  Player { ..at_week(week_file.open("saves/w", monday), 72, 22), file: "saves/w" }
-}
-
-fn from_new_file(week: Week) -> Player {
-  io.make_folders("saves")
-  week_file.write("saves/w", week)
-  from_file()
-}
-
 test "a day is written as it ends, a purchase as it's made, and an unfinished day never" {
-  var player = from_new_file(Week.new(7))
-  _ = player.play("\r")
-  expect player.finish_day(:raise_hands).contains("EVENSONG")
+  var session = from_new_file(Week.new(7))
+  _ = session.play("\r")
+  expect session.finish_day(:raise_hands).contains("EVENSONG")
 
-  player = from_file()
-  expect rows_on(player.play("")) == [(6, 3, 0)] and number_after("in hand", player.play("")) == 3
-  while player.marked() != 13 { _ = player.play(right) }
-  _ = player.play("g")
-  (panes, written) = (player.panes_shown(), io.read("saves/w"))
-  _ = player.play("\r")
-  while player.app.day.yard.count(:saved) == 0 or player.app.day.yard.rose.whole_count() == 7 {
-    player.app.obey(:raise_hands)
-    player.app.advance()
-  }
+  session = from_file()
+  expect rows_on(session.play("")) == [(6, 3, 0)] and number_after("in hand", session.play("")) == 3
+  session.move_marker_to(13)
+  _ = session.play("g")
+  (panes, written) = (session.panes_shown(), io.read("saves/w"))
+  _ = session.play("\r")
+  session.skip(:raise_hands, until: app => {
+    app.day.yard.count(:saved) > 0 and app.day.yard.rose.whole_count() < 7
+  })
 
-  expect is_question(player.play("q", 3))
-  _ = player.play(each("y", "\x03"))
+  expect is_question(session.play("q", 3))
+  _ = session.play(each("y", "\x03"))
   expect io.read("saves/w") == written
 
-  player = from_file()
-  screen = player.play("")
-  expect panes.size == 7 and player.panes_shown() == panes and rows_on(screen) == [(6, 3, 1)]
+  session = from_file()
+  screen = session.play("")
+  expect panes.size == 7 and session.panes_shown() == panes and rows_on(screen) == [(6, 3, 1)]
   expect number_after("in hand", screen) == 0 and screen.contains("Play Tuesday, day 8")
-  expect player.play("\r").contains("Panes 7/19  Saves 0") and player.app.day.tick == 0
+  expect session.play("\r").contains("Panes 7/19  Saves 0") and session.app().day.tick == 0
 }
 
 test "coming back doesn't bring the glazier back that evening" {
-  var player = from_new_file(weeks.after([(6, 17)]))
-  screen = player.play("ggggg")
+  var session = from_new_file(weeks.after([(6, 17)]))
+  screen = session.play("ggggg")
   var again = from_file()
   expect screen.contains("No more tonight") and again.play("g") == screen
 }
 
 test "a week that's over comes back as it was, and so does the one that B begins" {
-  var player = from_new_file(Week.new(13, best: 1))
-  for _ in 0..3 { _ = player.play_day() }
+  var session = from_new_file(Week.new(13, best: 1))
+  for _ in 0..3 { _ = session.play_day() }
   var again = from_file()
-  expect is_over(player.play(""), 0, 1) and again.play("") == player.play("")
+  expect is_over(session.play(""), 0, 1) and again.play("") == session.play("")
   _ = again.play("b")
   expect week_file.open("saves/w", 99) == Week.new(16, best: 1)
 }
 
 test "after a write fails, play goes on, and the views say so until one succeeds" {
-  var player = from_new_file(Week.new(7))
-  _ = player.play("\r")
+  var session = from_new_file(Week.new(7))
+  _ = session.play("\r")
   io.remove_tree("saves")
-  expect player.finish_day(:raise_hands).contains("Not saved")
+  expect session.finish_day(:raise_hands).contains("Not saved")
   io.make_folders("saves")
-  expect player.play("\r" + right).contains("Not saved") and not io.exists("saves/w")
-  expect not player.play("g").contains("Not saved")
+  expect session.play("\r" + right).contains("Not saved") and not io.exists("saves/w")
+  expect not session.play("g").contains("Not saved")
   var again = from_file()
-  expect rows_on(again.play("")) == [(6, 3, 1)] and again.panes_shown() == player.panes_shown()
+  expect rows_on(again.play("")) == [(6, 3, 1)] and again.panes_shown() == session.panes_shown()
 }
 
 test "a purchase that couldn't be written is written with the next day" {
-  var player = from_new_file(weeks.after([(6, 17)]))
+  var session = from_new_file(weeks.after([(6, 17)]))
   room = replace(edit Fs.free_bytes, 0)
-  expect player.play("g").contains("Not saved")
+  expect session.play("g").contains("Not saved")
   expect week_file.open("saves/w", 99) == weeks.after([(6, 17)])
   Fs.free_bytes = room
-  expect not player.play_day().contains("Not saved")
-  expect week_file.open("saves/w", 99) == player.app.week
+  expect not session.play_day().contains("Not saved")
+  expect week_file.open("saves/w", 99) == session.app().week
 }
 
 test "a week fits the smallest terminal without color, and goes on from the largest number to 0" {
-  var player = from_new_file(Week.new(4294967295))
-  expect player.play("").contains("Play Monday, day 4294967295")
-  expect player.play_day().contains("Play Tuesday, day 0")
-  for _ in 0..2 { _ = player.play_day() }
-  expect rows_on(player.play("")).map(row => row.0) == [3, 1, 0] and is_over(player.play(""), 0, 0)
+  var session = from_new_file(Week.new(4294967295))
+  expect session.play("").contains("Play Monday, day 4294967295")
+  expect session.play_day().contains("Play Tuesday, day 0")
+  for _ in 0..2 { _ = session.play_day() }
+  expect rows_on(session.play("")).map(row => row.0) == [3, 1, 0]
+    and is_over(session.play(""), 0, 0)
   for hole in 0..19 {
-    expect player.marked() == hole
-    _ = player.play(right)
+    expect session.marked() == hole
+    _ = session.play(right)
   }
 }
 
@@ -671,100 +564,96 @@ test "whatever is pressed, and however I come back, each new pane costs 3 saves"
   saves: weeks.Saves,
   steps: Evenings,
 ) {
-  var player = from_new_file(weeks.after([(min(holes, 18), saves)]))
-  first = player.panes_shown()
+  var session = from_new_file(weeks.after([(min(holes, 18), saves)]))
+  first = session.panes_shown()
   for step in steps {
-    _ = player.play(match step {
+    _ = session.play(match step {
       :g | :b | :q | :y => step.name
       :next => right
       :enter => "\r"
       :come_back => ""
     })
 
-    if step is :come_back or player.session.has_quit() { player = from_file() }
+    if step is :come_back or session.has_quit() { session = from_file() }
   }
 
-  player = from_file()
-  bought = player.panes_shown().size - first.size
-  expect player.panes_shown().has_all(first) and bought <= min(4, saves / 3)
-  expect number_after("in hand", player.play("")) == saves - 3 * bought
-}
-
-fn has_totals(screen: Str, panes: Int, in_hand: Int) -> Bool {
-  number_after("Panes now", screen) == panes and number_after("Saves in hand", screen) == in_hand
+  session = from_file()
+  bought = session.panes_shown().size - first.size
+  expect session.panes_shown().has_all(first) and bought <= min(4, saves / 3)
+  expect number_after("in hand", session.play("")) == saves - 3 * bought
 }
 
 // On day 7, the player has saved 3 and kept 6 panes, and marked the outer hole at 6 o'clock.
-fn after_day_seven() -> Player {
-  var player = from_new_file(Week.new(7))
-  screen = player.play_day(:raise_hands)
+fn after_day_seven() -> Session {
+  var session = from_new_file(Week.new(7))
+  screen = session.play_day(:raise_hands)
   expect has_totals(screen, 6, 3)
-  while player.marked() != 13 { _ = player.play(right) }
-  player
+  session.move_marker_to(13)
+  session
 }
 
 test "U takes back a pane, and the next day is played without it" {
-  var player = after_day_seven()
-  before = player.play("")
-  expect has_totals(player.play("g"), 7, 0)
-  screen = player.play("u")
-  expect screen == before and rows_on(screen) == [(6, 3, 0)] and player.marked() == 13
-  expect player.play("u").contains("Nothing to take back")
+  var session = after_day_seven()
+  before = session.play("")
+  expect has_totals(session.play("g"), 7, 0)
+  screen = session.play("u")
+  expect screen == before and rows_on(screen) == [(6, 3, 0)] and session.marked() == 13
+  expect session.play("u").contains("Nothing to take back")
 
-  _ = player.play("\r")
-  expect number_after("Needless touches", player.finish_day(:raise_hands)) == 2
-  tuesday = player.play("\r")
+  _ = session.play("\r")
+  expect number_after("Needless touches", session.finish_day(:raise_hands)) == 2
+  tuesday = session.play("\r")
   expect rows_on(tuesday) == [(6, 3, 0), (3, 3, 0)] and has_totals(tuesday, 3, 6)
   expect not tuesday.contains("Nothing to take back")
 }
 
 test "U frees one of the glazier's four, and each further U takes back the pane before" {
-  var player = at_week(weeks.usual_monday())
-  expect player.play("ggggg").contains("No more tonight")
-  var screen = player.play("u")
+  var session = at_week(weeks.usual_monday())
+  expect session.play("ggggg").contains("No more tonight")
+  var screen = session.play("u")
   expect not screen.contains("No more tonight") and screen.contains("outer, at 2 o'clock")
-  expect has_totals(screen, 16, 8) and rows_on(screen) == [(13, 17, 3)] and player.marked() == 9
+  expect has_totals(screen, 16, 8) and rows_on(screen) == [(13, 17, 3)] and session.marked() == 9
 
-  expect has_totals(player.play(right + "g"), 17, 5)
-  var shown = player.panes_shown()
+  expect has_totals(session.play(right + "g"), 17, 5)
+  var shown = session.panes_shown()
   for pane in [13, 5, 2, 0] {
-    screen = player.play("u")
-    expect shown.swap_remove(pane) and player.panes_shown() == shown and player.marked() == pane
+    screen = session.play("u")
+    expect shown.swap_remove(pane) and session.panes_shown() == shown and session.marked() == pane
   }
 
   expect has_totals(screen, 13, 17) and rows_on(screen) == [(13, 17, 0)]
 }
 
 test "a capital U opens the only hole again, and marks it" {
-  var player = at_week(weeks.after([(1, 20)]))
-  expect player.play("gg").contains("No holes") and player.marked() is none
-  screen = player.play("U")
-  expect has_totals(screen, 18, 20) and player.marked() == 0 and not screen.contains("No holes")
+  var session = at_week(weeks.after([(1, 20)]))
+  expect session.play("gg").contains("No holes") and session.marked() is none
+  screen = session.play("U")
+  expect has_totals(screen, 18, 20) and session.marked() == 0 and not screen.contains("No holes")
 }
 
 test "taking back the only pane doesn't end the week" {
-  var player = at_week(weeks.after([(5, 1), (9, 1), (19, 1)]))
-  screen = player.play("gu")
+  var session = at_week(weeks.after([(5, 1), (9, 1), (19, 1)]))
+  screen = session.play("gu")
   expect has_totals(screen, 0, 3) and screen.contains("Play Thursday")
-  expect has_totals(player.play("g"), 1, 0)
+  expect has_totals(session.play("g"), 1, 0)
 }
 
 test "with nothing to take back U says so, until the marker moves, G is pressed or a day begins" {
   expect at_week(Week.new(1)).play("u").contains("Nothing to take back")
-  var player = at_week(weeks.after([(6, each(2, 17))]))
-  (marked, week) = (player.marked(), player.app.week)
-  expect player.play("ubxu", 3).contains("Nothing to take back")
-  expect player.app.week == week and player.marked() == marked
-  expect not player.play(each(left, right, "g")).contains("Nothing to take back")
+  var session = at_week(weeks.after([(6, each(2, 17))]))
+  (marked, week) = (session.marked(), session.app().week)
+  expect session.play("ubxu", 3).contains("Nothing to take back")
+  expect session.app().week == week and session.marked() == marked
+  expect not session.play(each(left, right, "g")).contains("Nothing to take back")
 }
 
 test "a pane that's taken back is written, or else the view says that it isn't" {
-  var player = from_new_file(weeks.usual_monday())
-  _ = player.play("gu")
+  var session = from_new_file(weeks.usual_monday())
+  _ = session.play("gu")
   expect week_file.open("saves/w", 99) == weeks.usual_monday()
-  _ = player.play("g")
+  _ = session.play("g")
   io.remove_tree("saves")
-  screen = player.play("uu")
+  screen = session.play("uu")
   expect has_totals(screen, 13, 17)
   for text in [
     "Nothing to take back",
@@ -779,41 +668,41 @@ test "a pane that's taken back is written, or else the view says that it isn't" 
   }
 
   io.make_folders("saves")
-  expect player.play("u") == screen and not io.exists("saves/w")
-  mended = player.play("g")
+  expect session.play("u") == screen and not io.exists("saves/w")
+  mended = session.play("g")
   expect not mended.contains("Nothing to take back") and not mended.contains("Not saved")
   expect rows_on(from_file().play("")) == [(13, 17, 1)]
 }
 
-fn Player.ignores_u(edit self) -> Bool {
-  (screen, app) = (@play(""), @app)
-  @play("uU") == screen and @app == app
+fn ignores_u(edit session: Session) -> Bool {
+  (screen, app) = (session.play(""), session.app())
+  session.play("uU") == screen and session.app() == app
 }
 
 test "U does nothing in any other view, or while the terminal is too small" {
-  var player = Player { ..Player.new(72, 22), app: App.for_week(weeks.usual_monday()) }
-  expect player.ignores_u()
-  bought = player.play("\rg")
-  player.session.resize((71, 22))
-  expect player.ignores_u()
-  player.session.resize((72, 22))
-  expect player.play("") == bought and has_totals(bought, 14, 14)
+  var session = Session.new(App.for_week(weeks.usual_monday()), smallest_size)
+  expect ignores_u(edit session)
+  bought = session.play("\rg")
+  session.resize((71, 22))
+  expect ignores_u(edit session)
+  session.resize(smallest_size)
+  expect session.play("") == bought and has_totals(bought, 14, 14)
 
   for (key, stage) in [("\r", app.Stage.playing), ("p", :paused), ("q", :asking), ("n", :playing)] {
-    _ = player.play(key)
-    expect player.app.stage == stage and player.ignores_u()
+    _ = session.play(key)
+    expect session.app().stage == stage and ignores_u(edit session)
   }
 
-  expect player.finish_day().contains("EVENSONG") and player.ignores_u()
+  expect session.finish_day().contains("EVENSONG") and ignores_u(edit session)
 }
 
 test "a pane that has broken isn't refunded, even once its hole has been filled again" {
-  var player = after_day_seven()
-  _ = player.play("g")
-  _ = player.play_day(:raise_hands)
-  expect not player.panes_shown().has(13)
-  while player.marked() != 13 { _ = player.play(right) }
-  screen = player.play(each("u", "guu"))
+  var session = after_day_seven()
+  _ = session.play("g")
+  _ = session.play_day(:raise_hands)
+  expect not session.panes_shown().has(13)
+  session.move_marker_to(13)
+  screen = session.play(each("u", "guu"))
   expect screen.contains("Nothing to take back") and has_totals(screen, 3, 4)
   expect rows_on(screen) == [(6, 3, 1), (3, 4, 0)]
 }
@@ -822,36 +711,36 @@ test "once the week is over U does nothing and isn't offered, and it can't reach
   // On Friday, nobody kicks at the outer pane at 12 o'clock.
   var week = Week.new(8)
   for _ in 0..4 { week.end_day(weeks.with_holes(8), 1) }
-  var player = at_week(week)
-  _ = player.play(left + "g")
-  friday = player.play_day()
-  expect friday.contains("The week is over") and player.panes_shown().has(7)
-  expect not friday.contains("Take back") and player.ignores_u()
-  screen = player.play("bu")
+  var session = at_week(week)
+  _ = session.play(left + "g")
+  friday = session.play_day()
+  expect friday.contains("The week is over") and session.panes_shown().has(7)
+  expect not friday.contains("Take back") and ignores_u(edit session)
+  screen = session.play("bu")
   expect screen.contains("Nothing to take back") and has_totals(screen, 19, 0)
 }
 
 test "beginning a day makes my purchases final, even those that stand all day" {
-  var player = at_week(weeks.usual_monday())
-  _ = player.play("gggg")
-  _ = player.play_day()
-  screen = player.play("u")
+  var session = at_week(weeks.usual_monday())
+  _ = session.play("gggg")
+  _ = session.play_day()
+  screen = session.play("u")
   expect screen.contains("Nothing to take back") and has_totals(screen, 5, 5)
-  expect rows_on(screen) == [(13, 17, 4), (5, 0, 0)] and player.panes_shown().has(2)
+  expect rows_on(screen) == [(13, 17, 4), (5, 0, 0)] and session.panes_shown().has(2)
 
-  expect has_totals(player.play("g"), 6, 2) and player.panes_shown().has(0)
-  expect has_totals(player.play("u"), 5, 5) and player.play("u") == screen
+  expect has_totals(session.play("g"), 6, 2) and session.panes_shown().has(0)
+  expect has_totals(session.play("u"), 5, 5) and session.play("u") == screen
 }
 
 test "too many presses of U remove no pane that G can't put back tonight" {
-  var player = at_week(weeks.after_monday(9, [0, 1, 2, 3, 4, 5], 30))
-  _ = player.play("gggg")
-  _ = player.play_day(:raise_hands)
-  expect has_totals(player.play("gggg"), 7, 11)
-  mended = player.panes_shown()
-  screen = player.play("u".repeat(10))
+  var session = at_week(weeks.after_monday(9, [0, 1, 2, 3, 4, 5], 30))
+  _ = session.play("gggg")
+  _ = session.play_day(:raise_hands)
+  expect has_totals(session.play("gggg"), 7, 11)
+  mended = session.panes_shown()
+  screen = session.play("u".repeat(10))
   expect has_totals(screen, 3, 23) and rows_on(screen) == [(13, 30, 4), (3, 5, 0)]
-  expect has_totals(player.play("gggg"), 7, 11) and player.panes_shown() == mended
+  expect has_totals(session.play("gggg"), 7, 11) and session.panes_shown() == mended
 }
 
 const has_changed = "Not saved: the file has changed"
@@ -867,20 +756,20 @@ test "a run leaves a newer week alone, says so, and plays on with its own" {
 }
 
 test "other text in the file is left alone, and the week is written again once the file has gone" {
-  var player = from_new_file(weeks.usual_monday())
+  var session = from_new_file(weeks.usual_monday())
   io.save("saves/w", "hello")
-  screen = player.play("g")
+  screen = session.play("g")
   expect io.read_text("saves/w") == "hello" and screen.contains(has_changed)
   io.remove("saves/w")
-  expect not player.play("g").contains("Not saved")
+  expect not session.play("g").contains("Not saved")
   expect rows_on(from_file().play("")) == [(13, 17, 2)]
 }
 
 test "a file that's replaced during a day is left alone, and the final view says so" {
-  var player = from_new_file(weeks.usual_monday())
-  _ = player.play("\r")
+  var session = from_new_file(weeks.usual_monday())
+  _ = session.play("\r")
   io.save("saves/w", "hello")
-  screen = player.finish_day()
+  screen = session.finish_day()
   expect io.read_text("saves/w") == "hello"
   expect screen.contains("EVENSONG") and screen.contains(has_changed)
 }
@@ -899,18 +788,18 @@ test "whatever happens to the file, a run replaces only the week that it last re
   steps: [Sharing; 16],
 ) {
   start = weeks.usual_monday()
-  var runs: List<Player> = [from_new_file(start), from_file()], known: List<Week?> = [start, start]
+  var runs: List<Session> = [from_new_file(start), from_file()], known: List<Week?> = [start, start]
   for step in steps {
     (text, found) = (shared_text(), shared_week())
     match step {
       :press(is_second, key) => {
         who = if is_second { 1 } else { 0 }
-        was = runs[who].app.week
+        was = runs[who].app().week
         screen = runs[who].play(key.name)
-        if runs[who].app.week == was {
+        if runs[who].app().week == was {
           expect shared_text() == text
         } else if text is none or found == known[who] {
-          expect shared_week() == runs[who].app.week and not screen.contains("Not saved")
+          expect shared_week() == runs[who].app().week and not screen.contains("Not saved")
           known[who] = shared_week()
         } else {
           expect shared_text() == text and screen.contains(has_changed)
