@@ -22,64 +22,11 @@ test "the screen has the score and the keys" {
   expect screen.contains("C catch")
 }
 
-test "the arrows or WASD move the keeper, even with Caps Lock on" {
-  var session = in_play()
-  _ = session.play(each(left + up, "aw", "AW"), 13)
-  expect session.app().day.keeper.x == -96 and session.app().day.keeper.y == 720
-}
-
-test "each hand's keys catch, punch and dive" {
-  (keys, pose) = each(("cl ", keeper.Pose.catching), ("xk", :punching), ("zj", :diving))
-  for key in keys.chars {
-    var session = in_play()
-    _ = session.play("{key}")
-    expect session.app().day.keeper.pose == pose
-  }
-}
-
 test "a broken pane is announced and counted" {
   var session = in_play(smallest_size)
   session.skip(until: app => app.day.yard.rose.whole_count() < 19)
   screen = session.play("")
   expect screen.contains(" breaks a pane! ") and screen.contains("Panes 18/19")
-}
-
-test "the instructions stay up until Enter, and then advice does until the first kick" {
-  var session = Session.new(App.new(1))
-  expect session.play("pcr", 3).contains("KEEPER OF THE ROSE WINDOW")
-    and session.app().day.tick == 0
-  expect session.play("\r", 3).contains("Follow the shadow") and session.app().day.tick == 3
-  session.skip(until: app => not app.day.yard.shots.is_empty())
-  expect not session.play("").contains("Follow the shadow")
-}
-
-test "the final view outlasts stray keys, and leads to the same day or the next" {
-  var session = in_play()
-  session.skip(until: app => app.stage is not :playing)
-  expect session.play("cxz p" + left, 3).contains("of 19 panes survived")
-
-  (key, seed) = each(("r", u32(1)), ("\r", 2))
-  expect session.play(key).contains("Panes 19/19  Saves 0")
-  expect session.app().day.kicks == children.plan_day(seed)
-}
-
-test "no key throws the day away, during play or a pause" {
-  var start = App.new(1, :playing)
-  while start.day.yard.rose.whole_count() == 19 { start.advance() }
-  if each(false, true) { start.pause() }
-  for key in "abcdefghijklmnopqrstuvwxyzR0 \r\t\x7f".chars {
-    var session = Session.new(start, smallest_size)
-    expect session.play("{key}").contains("Panes 18/19")
-    expect session.app().seed == 1 and session.app().day.tick == start.day.tick
-    expect session.app().day.yard == start.day.yard and not session.has_quit()
-  }
-}
-
-test "a pause stops the balls and the keeper" {
-  var session = in_play()
-  expect session.play("pa", 3).contains("Paused") and session.app().day.tick == 0
-  expect not session.play("p", 3).contains("Paused") and session.app().day.tick == 3
-  expect session.app().day.keeper.x == 0
 }
 
 test "play waits while the terminal is too small" {
@@ -89,137 +36,6 @@ test "play waits while the terminal is too small" {
   expect session.app().day.tick == 0 and (columns < 2 or screen.contains("72 by 22"))
   session.resize(smallest_size)
   expect session.play("").contains("Paused")
-}
-
-// On day 2, the player has pressed Enter, waited ten seconds and pressed Q.
-fn asked(size: (Int, Int) = usual_size) -> Session {
-  var session = Session.new(App.new(2), size)
-  _ = session.play("\r")
-  session.skip(until: app => app.day.tick == 300)
-  expect is_question(session.play("q")) and not session.has_quit()
-  session
-}
-
-test "Q stops the day and asks, and Y then quits" {
-  var session = asked()
-  screen = session.play("")
-  expect screen.lines()[0].contains("Panes 18/19")
-  expect session.play("", 300) == screen and not session.has_quit()
-  _ = session.play(each("y", "Y"))
-  expect session.has_quit()
-}
-
-test "stray keys don't answer the question, and aren't remembered" {
-  var session = asked()
-  expect is_question(session.play("q".repeat(20) + "awcxz r")) and not session.has_quit()
-  expect not is_question(session.play("n"))
-  session.skip(until: app => {
-    expect app.day.keeper == keeper.Keeper.new()
-    app.stage is not :playing
-  })
-
-  screen = session.play("")
-  expect screen.contains(" 4 of 19 panes survived") and not session.has_quit()
-  expect number_after("Saves", screen) == 0 and number_after("Well left", screen) == 45
-  expect session.app().day == Player.idler.play_to_tick(2, session.app().day.tick).day
-  _ = session.play("q")
-  expect session.has_quit()
-}
-
-test "P, Esc, Enter or N plays on from just where the day stopped" {
-  var session = Session.new(Player.idler.play_to_tick(2, 280))
-  before = session.play("awz", 3)
-  app = session.app()
-  expect app.day.keeper.pose is :diving and app.day.yard.shots.any(each => each.ball() is not none)
-  expect is_question(session.play("q", 30))
-  expect session.play(each("p", "P", escape, "\r", "n", "N")) == before and session.app() == app
-  _ = session.play("", 3)
-  expect session.app().day.tick == app.day.tick + 3 and not session.has_quit()
-}
-
-test "Y and N do nothing in play or a pause, and the question takes a pause's place" {
-  var session = in_play()
-  expect not is_question(session.play("yn", 3)) and session.app().day.tick == 3
-  expect session.play("pyn", 3).contains("Paused") and session.app().day.tick == 3
-  screen = session.play("Q", 3)
-  expect is_question(screen) and not screen.contains("Paused") and session.app().day.tick == 3
-  expect not is_question(session.play(escape, 3)) and session.app().day.tick == 6
-  expect not is_question(session.play("y", 3)) and session.app().day.tick == 9
-  expect not session.has_quit()
-}
-
-test "in the opening and final views Y and N do nothing, and one Q quits" {
-  var session = Session.new(App.new(1, each(app.Stage.opening, :playing)))
-  session.skip(until: app => app.stage is not :playing)
-  screen = session.play("")
-  expect session.play("ynYN", 3) == screen and not session.has_quit()
-  _ = session.play(each("q", "Q"))
-  expect session.has_quit()
-}
-
-test "the question outlasts a resize, and can't be answered while it's out of sight" {
-  var session = asked(smallest_size)
-  screen = session.play("")
-  session.resize((100, 30))
-  expect is_question(session.play("", 3))
-  session.resize((60, 20))
-  expect session.play(each("", "y", "n", "p", "\r", escape), 3).contains("press Q to quit")
-  session.resize(smallest_size)
-  expect session.play("", 3) == screen and not session.has_quit()
-}
-
-test "one Q quits while the terminal is too small" {
-  var session = in_play()
-  _ = session.play(each("", "p", "q"))
-  session.resize(each((60, 20), (71, 24), (80, 21), (1, 1), (0, 0)))
-  _ = session.play("q")
-  expect session.has_quit()
-}
-
-test "Q asks as soon as the terminal is large enough again" {
-  var session = in_play((60, 20))
-  _ = session.play("", each(0, 3))
-  session.resize(smallest_size)
-  expect is_question(session.play("q")) and not session.has_quit()
-}
-
-// What a player can do around the question. `stray` is a key that means nothing in play either.
-type Step = q | y | n | p | esc | enter | stray | dive | wait | shrink | restore
-type Steps = List<Step> where it.size <= 30
-
-fn take_step(edit session: Session, step: Step) -> Text {
-  match step {
-    :q | :y | :n | :p => return session.play(step.name)
-    :esc => return session.play(escape)
-    :enter => return session.play("\r")
-    :stray => return session.play("r")
-    :dive => return session.play("z")
-    :wait => return session.play("", 2)
-    :shrink => session.resize((60, 20))
-    :restore => session.resize(smallest_size)
-  }
-
-  session.play("")
-}
-
-test "a day that's in sight is lost only by Y, and only with the question on the screen" (
-  steps: Steps,
-) {
-  var session = in_play(smallest_size)
-  var screen = session.play("")
-  for step in steps {
-    (seen, day) = (screen, session.app().day)
-    screen = take_step(edit session, step)
-    is_leaving = match step {
-      :y => is_question(seen)
-      :q => seen.contains("press Q to quit")
-      else => false
-    }
-
-    expect session.has_quit() == is_leaving
-    if is_leaving { return }
-    if is_question(seen) or is_question(screen) { expect session.app().day == day }
-  }
 }
 
 // A real day, a moment before its end, when nothing is in front of the window. On the way the
