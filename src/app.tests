@@ -23,7 +23,7 @@ fn App.rows(self) -> List<(Int, Int, Int)> {
 }
 
 test "U stops at this evening's first purchase, whether the earlier ones have broken or not" {
-  var app = at_week(weeks.after([(6, 17)]))
+  var app = at_week(weeks.after([(13, 17)]))
   for _ in 0..2 { app.buy() }
   app.lose([1, 18])
   app.move_marker(:right)
@@ -71,7 +71,7 @@ test "after any steps, the week is as if the panes that were taken back had neve
   evenings: [Evening; 4],
   quits_after: week.Bought,
 ) {
-  start = weeks.after([(each(6, 19), max(saves, 3))])
+  start = weeks.after([(each(13, 0), max(saves, 3))])
   var app = at_week(start), story = List<Event>()
   for index, evening in evenings {
     if app.this_week().is_over() { break }

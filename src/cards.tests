@@ -66,7 +66,7 @@ test "the week's view shows its window, and the marker on any hole, on any size 
   (size, look) = (each(screens.sizes), each(Look.all))
   for hole in every_pane {
     var frame = Frame.new(size)
-    draw_week(edit frame, weeks.after([(hole + 1, 3)]), hole, none, look)
+    draw_week(edit frame, weeks.after([(18 - hole, 3)]), hole, none, look)
     expect screens.marked_on_card(frame) == hole and frame.text().contains(window.name_of(hole))
     expect screens.panes_on_card(frame, look) == screens.all_but(every_pane[..=hole])
   }

@@ -9,7 +9,7 @@ import ./weeks
 with Fs, Disk, FileInfo, FileControl = FakeDisk.new()
 
 test "the marker visits every hole, and wraps round" {
-  var session = at_week(weeks.after([(6, 17)]))
+  var session = at_week(weeks.after([(13, 17)]))
   key = each(right, "d", "D", left, "a", "A")
   for hole in if [left, "a", "A"].has(key) { [5, 4, 3, 2, 1, 0] } else { [1, 2, 3, 4, 5, 0] } {
     _ = session.play(key)
@@ -18,7 +18,7 @@ test "the marker visits every hole, and wraps round" {
 }
 
 test "the glazier sets four panes an evening, and the marker moves on after each" {
-  var session = at_week(weeks.after([(6, 17)]))
+  var session = at_week(weeks.after([(13, 17)]))
   _ = session.play(left + left)
   for hole in [5, 0, 1, 2] {
     expect not session.play(each("g", "G")).contains("No more tonight") and session.marked() == hole
@@ -35,14 +35,14 @@ test "the glazier sets four panes an evening, and the marker moves on after each
 }
 
 test "with a whole window there's no marker, and G says that there are no holes" {
-  var session = at_week(each(Week.new(1), weeks.after([(0, 33)])))
+  var session = at_week(each(Week.new(1), weeks.after([(19, 33)])))
   expect session.play(right + "g").contains("No holes") and session.marked() is none
-  var mended = at_week(weeks.after([(1, 9)]))
+  var mended = at_week(weeks.after([(18, 9)]))
   expect mended.play("gg").contains("No holes") and mended.marked() is none
 }
 
 test "G buys nothing after Friday, whatever is in hand" {
-  var session = at_week(weeks.after([(1, 6), (2, 6), (3, 6), (4, 6), (5, 6)]))
+  var session = at_week(weeks.after([(18, 6), (17, 6), (16, 6), (15, 6), (14, 6)]))
   screen = session.play("")
   expect number_after("Saves in hand", screen) == 30 and is_over(screen, 14, 14)
   expect session.play("g") == screen
@@ -112,14 +112,14 @@ test "U frees one of the glazier's four, and each further U takes back the pane 
 }
 
 test "a capital U opens the only hole again, and marks it" {
-  var session = at_week(weeks.after([(1, 20)]))
+  var session = at_week(weeks.after([(18, 20)]))
   expect session.play("gg").contains("No holes") and session.marked() is none
   screen = session.play("U")
   expect has_totals(screen, 18, 20) and session.marked() == 0 and not screen.contains("No holes")
 }
 
 test "taking back the only pane doesn't end the week" {
-  var session = at_week(weeks.after([(5, 1), (9, 1), (19, 1)]))
+  var session = at_week(weeks.after([(14, 1), (10, 1), (0, 1)]))
   screen = session.play("gu")
   expect has_totals(screen, 0, 3) and screen.contains("Play Thursday")
   expect has_totals(session.play("g"), 1, 0)
@@ -127,7 +127,7 @@ test "taking back the only pane doesn't end the week" {
 
 test "with nothing to take back U says so, until the marker moves, G is pressed or a day begins" {
   expect at_week(Week.new(1)).play("u").contains("Nothing to take back")
-  var session = at_week(weeks.after([(6, each(2, 17))]))
+  var session = at_week(weeks.after([(13, each(2, 17))]))
   (marked, week) = (session.marked(), session.app().week)
   expect session.play("ubxu", 3).contains("Nothing to take back")
   expect session.app().week == week and session.marked() == marked

@@ -94,7 +94,7 @@ test "--week begins a week on --seed's day, and ignores --seed when there's a we
 
 test "a file that can't be used is named and left untouched, and the exit status is 1" {
   run_as_written()
-  good = json.encode(weeks.after([(6, 17)]))
+  good = json.encode(weeks.after([(13, 17)]))
   io.make_folders("folder")
   io.save("empty", "")
   io.save("hello", "hello")

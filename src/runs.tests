@@ -28,7 +28,7 @@ fn at_week(options: Str = "") -> HostProcess {
 
 test "a purchase that has been seen outlasts SIGKILL" with scenarios {
   scenarios.run(main.main, autostart: false, () => {
-    write_file("saves/w", json.encode(weeks.after([(6, 17)])))
+    write_file("saves/w", json.encode(weeks.after([(13, 17)])))
     game = at_week()
     press(game, "g", "14 of 19")
     game.signal(:kill)
@@ -39,7 +39,7 @@ test "a purchase that has been seen outlasts SIGKILL" with scenarios {
 test "a pane that's taken back stays so after SIGKILL, and the other purchases are final"
     with scenarios {
   scenarios.run(main.main, autostart: false, () => {
-    write_file("saves/w", json.encode(weeks.after([(6, 17)])))
+    write_file("saves/w", json.encode(weeks.after([(13, 17)])))
     game = at_week()
     press(game, "gg", "15 of 19")
     press(game, "u", "14 of 19")
@@ -67,7 +67,7 @@ fn overlap(first: concurrent fn(), second: concurrent fn()) {
 
 test "of two runs that buy at once, one is saved and the other is warned" with scenarios {
   scenarios.run(main.main, autostart: false, () => {
-    write_file("saves/w", json.encode(weeks.after([(6, 17)])))
+    write_file("saves/w", json.encode(weeks.after([(13, 17)])))
     (first, second) = (at_week(), at_week())
     overlap(() => press(first, "g", "14 of 19"), () => press(second, "ag", "14 of 19"))
     left = week_in_file()

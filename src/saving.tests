@@ -37,7 +37,7 @@ test "a day is written as it ends, a purchase as it's made, and an unfinished da
 }
 
 test "coming back doesn't bring the glazier back that evening" {
-  var session = from_new_file(weeks.after([(6, 17)]))
+  var session = from_new_file(weeks.after([(13, 17)]))
   screen = session.play("ggggg")
   var again = from_file()
   expect screen.contains("No more tonight") and again.play("g") == screen
@@ -56,11 +56,11 @@ type Step = g | b | next | enter | q | y | come_back
 type Steps = List<Step> where it.size <= 25
 
 test "whatever is pressed, and however I come back, each new pane costs 3 saves" (
-  holes: week.Panes,
+  panes: week.Panes,
   saves: weeks.Saves,
   steps: Steps,
 ) {
-  var session = from_new_file(weeks.after([(min(holes, 18), saves)]))
+  var session = from_new_file(weeks.after([(max(panes, 1), saves)]))
   first = session.panes_shown()
   for step in steps {
     _ = session.play(match step {
@@ -92,10 +92,10 @@ test "after a write fails, play goes on, and the views say so until one succeeds
 }
 
 test "a purchase that couldn't be written is written with the next day" {
-  var session = from_new_file(weeks.after([(6, 17)]))
+  var session = from_new_file(weeks.after([(13, 17)]))
   room = replace(edit Fs.free_bytes, 0)
   expect session.play("g").contains("Not saved")
-  expect week_file.open("saves/w", 99) == weeks.after([(6, 17)])
+  expect week_file.open("saves/w", 99) == weeks.after([(13, 17)])
   Fs.free_bytes = room
   expect not session.play_day().contains("Not saved")
   expect week_file.open("saves/w", 99) == session.app().week

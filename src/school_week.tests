@@ -43,15 +43,15 @@ test "the final view counts one day's saves, and the week's view all that are in
 }
 
 test "with no pane left, it takes 3 saves in hand to play on" {
-  expect is_over(at_week(weeks.after([(5, 1), (9, 1), (19, 0)])).play(""), 0, 0)
-  var session = at_week(weeks.after([(5, 1), (9, 1), (19, 1)]))
+  expect is_over(at_week(weeks.after([(14, 1), (10, 1), (0, 0)])).play(""), 0, 0)
+  var session = at_week(weeks.after([(14, 1), (10, 1), (0, 1)]))
   (keys, panes) = each(("", 0), ("g", 1))
   expect session.play(keys).contains("Play Thursday")
   expect session.play("\r").contains("Panes {panes}/19")
 }
 
 test "until the week is over B does nothing, nor do the keys of play, and Q quits at once" {
-  var session = at_week(each(Week.new(1), weeks.after([(6, 17)])))
+  var session = at_week(each(Week.new(1), weeks.after([(13, 17)])))
   (screen, app) = (session.play(""), session.app())
   expect session.play("brpynwscxz " + escape, 3) == screen and session.app() == app
   expect not session.has_quit()
@@ -60,7 +60,7 @@ test "until the week is over B does nothing, nor do the keys of play, and Q quit
 }
 
 test "only Q works at a week's view that's out of sight" {
-  var session = at_week(weeks.after([each((6, 17), (19, 0))]))
+  var session = at_week(weeks.after([each((13, 17), (0, 0))]))
   app = session.app()
   session.resize((60, 20))
   _ = session.play("gdb\r", 3)

@@ -8,35 +8,35 @@ test "each day has the next number, and after the largest comes 0" {
 }
 
 test "a day's saves go into the hand, and carry over" {
-  week = after([(1, 4), (3, 7)])
+  week = after([(18, 4), (16, 7)])
   expect week.in_hand == 11 and not week.is_over()
   expect week.rows.map(row => (row.panes, row.saves)) == [(18, 4), (16, 7)]
 }
 
 test "the week is over after Friday" {
-  var week = after([(1, 6), (2, 6), (3, 6), (4, 6)])
+  var week = after([(18, 6), (17, 6), (16, 6), (15, 6)])
   expect not week.is_over() and week.best == 0
   week.end_day(with_holes(5), 6)
   expect week.is_over() and week.best == 14
 }
 
 test "a day that leaves no pane ends the week, unless there are 3 saves in hand" {
-  expect after([(5, 1), (9, 1), (19, 0)]).is_over()
-  expect not after([(5, 1), (9, 1), (19, 1)]).is_over()
-  expect not after([(5, 0), (9, 0), (18, 0)]).is_over()
+  expect after([(14, 1), (10, 1), (0, 0)]).is_over()
+  expect not after([(14, 1), (10, 1), (0, 1)]).is_over()
+  expect not after([(14, 0), (10, 0), (1, 0)]).is_over()
 }
 
 test "the following week starts afresh from the next number, and keeps the best result" {
-  var week = after([(1, 6), (2, 6), (3, 6), (4, 6), (5, 6)]).following()
+  var week = after([(18, 6), (17, 6), (16, 6), (15, 6), (14, 6)]).following()
   expect week == Week.new(6, best: 14)
   (holes, best) = each((4, 15), (6, 14))
   for _ in 0..5 { week.end_day(with_holes(holes), 0) }
   expect week.best == best and week.following().monday == 11
-  expect after([(19, 2)]).following().monday == 2
+  expect after([(0, 2)]).following().monday == 2
 }
 
 test "a pane costs 3 saves, and can break again" {
-  var week = after([(2, 4)])
+  var week = after([(17, 4)])
   week.buy(1)
   expect week.rose == with_holes(1) and week.in_hand == 1
   expect week.rows == [Row { panes: 17, saves: 4, bought: 1 }]
@@ -45,14 +45,14 @@ test "a pane costs 3 saves, and can break again" {
 }
 
 test "the glazier gives the first reason that applies" {
-  (holes, saves, bought, reason) = each(
-    (0, 0, 0, Refusal.no_holes),
-    (4, 12, 4, :no_holes),
-    (5, 12, 4, :no_more_tonight),
-    (5, 15, 4, :no_more_tonight),
-    (5, 11, 3, :not_enough_saves),
+  (panes, saves, bought, reason) = each(
+    (19, 0, 0, Refusal.no_holes),
+    (15, 12, 4, :no_holes),
+    (14, 12, 4, :no_more_tonight),
+    (14, 15, 4, :no_more_tonight),
+    (14, 11, 3, :not_enough_saves),
   )
-  var week = after([(holes, saves)])
+  var week = after([(panes, saves)])
   for hole in 0..bought {
     expect week.refusal() is none
     week.buy(hole)
@@ -62,13 +62,13 @@ test "the glazier gives the first reason that applies" {
 }
 
 test "spending the last saves on the only pane doesn't end the week" {
-  var week = after([(19, 3)])
+  var week = after([(0, 3)])
   week.buy(7)
   expect week.in_hand == 0 and not week.is_over()
 }
 
 test "taking a pane back undoes its purchase, even if it was the only pane" {
-  before = after([(1, 0), (each(1, 6, 19), 3)])
+  before = after([(18, 0), (each(18, 13, 0), 3)])
   var week = copy before
   week.buy(0)
   week.take_back(0)

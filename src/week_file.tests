@@ -37,7 +37,7 @@ const good = file_with([(6, 4, 1), (3, 4, 0)], 3, 5, 0)
 const to_thursday = [(9, 1, 0), (8, 1, 0), (7, 1, 0), (6, 1, 0)]
 
 test "a file in this format opens" {
-  var week = weeks.after([(13, 4)])
+  var week = weeks.after([(6, 4)])
   week.buy(12)
   week.end_day(weeks.with_holes(16), 4)
   io.save("w", good)
@@ -102,7 +102,7 @@ test "a huge file is refused without being read whole" {
 }
 
 test "a write leaves alone a file that holds anything but the known week" {
-  known = weeks.after([(6, 17)])
+  known = weeks.after([(13, 17)])
   contents = each("", "hello", good, json.encode(known) + "x", "x".repeat(max_bytes + 1))
   io.save("w", contents)
   expect write("w", Week.new(1), known) fails io.Error { reason: :changed, .. }
@@ -145,7 +145,7 @@ test "a run that's stopped in its turn holds up another for only ten seconds" {
 }
 
 test "a write that's cut short leaves the week as it was just before or just after" {
-  before = weeks.after([(6, 17)])
+  before = weeks.after([(13, 17)])
   var after = copy before
   after.buy(2)
   write("w", before)

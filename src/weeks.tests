@@ -12,10 +12,10 @@ pub fn with_holes(holes: Int) -> Window {
   rose
 }
 
-// A week that began on day 1, in which each of these days ended with so many holes and saves.
+// A week that began on day 1, in which each of these days ended with so many panes and saves.
 pub fn after(days: [(Int, Int)]) -> Week {
   var staged = Week.new(1)
-  for (holes, saves) in days { staged.end_day(with_holes(holes), saves) }
+  for (panes, saves) in days { staged.end_day(with_holes(19 - panes), saves) }
   staged
 }
 
