@@ -12,7 +12,7 @@ fn App.lose(edit self, panes: [Pane]) {
   @carry_on()
 }
 
-fn at_week(week: Week) -> App {
+fn app_in_evening(week: Week) -> App {
   var app = App.for_week(week)
   app.carry_on()
   app
@@ -23,7 +23,7 @@ fn App.rows(self) -> List<(Int, Int, Int)> {
 }
 
 test "U stops at this evening's first purchase, whether the earlier ones have broken or not" {
-  var app = at_week(weeks.after([(13, 17)]))
+  var app = app_in_evening(weeks.after([(13, 17)]))
   for _ in 0..2 { app.buy() }
   app.lose([1, 18])
   app.move_marker(:right)
@@ -72,7 +72,7 @@ test "after any steps, the week is as if the panes that were taken back had neve
   quits_after: week.Bought,
 ) {
   start = weeks.after([(each(13, 0), max(saves, 3))])
-  var app = at_week(start), story = List<Event>()
+  var app = app_in_evening(start), story = List<Event>()
   for index, evening in evenings {
     if app.this_week().is_over() { break }
     for step in evening.steps {
@@ -100,7 +100,7 @@ test "after any steps, the week is as if the panes that were taken back had neve
     app.lose(evening.hit_next_day)
     story.push(:hit(evening.hit_next_day))
     if index == quits_after {
-      app = at_week(app.this_week())
+      app = app_in_evening(app.this_week())
       story.push(:came_back)
     }
   }

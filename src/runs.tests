@@ -8,6 +8,8 @@ import ./main
 import ./week
 import ./weeks
 
+const ctrl_c = "\x03"
+
 fn shows(game: HostProcess, text: Str) -> Bool {
   var pane = tui.Pane.new(80, 24, 0)
   _ = pane.push(game.terminal_output().bytes)
@@ -19,86 +21,27 @@ fn press(game: HostProcess, keys: Str, expected: Str) {
   expect becomes_true(5s, () => shows(game, expected))
 }
 
-fn at_week(options: Str = "") -> HostProcess {
+// Starts a run on saves/w, and goes on to the week's view.
+fn start_run(options: Str = "") -> HostProcess {
   game = start_command("--week saves/w {options}", has_terminal: true)
   press(game, "", "KEEPER OF THE ROSE WINDOW")
   press(game, "\r", "THE SCHOOL WEEK")
   game
 }
 
-test "a purchase that has been seen outlasts SIGKILL" with scenarios {
-  scenarios.run(main.main, autostart: false, () => {
-    write_file("saves/w", json.encode(weeks.after([(13, 17)])))
-    game = at_week()
-    press(game, "g", "14 of 19")
-    game.signal(:kill)
-    expect shows(at_week(), "14 of 19")
-  })
-}
-
-test "a pane that's taken back stays so after SIGKILL, and the other purchases are final"
-    with scenarios {
-  scenarios.run(main.main, autostart: false, () => {
-    write_file("saves/w", json.encode(weeks.after([(13, 17)])))
-    game = at_week()
-    press(game, "gg", "15 of 19")
-    press(game, "u", "14 of 19")
-    game.signal(:kill)
-    again = at_week()
-    press(again, "u", "Nothing to take back")
-    expect shows(again, "14 of 19") and shows(again, "Saves in hand       14")
-    left = week_in_file()
-    expect left.rose.is_whole(0) and left.rows == [week.Row { panes: 13, saves: 17, bought: 1 }]
-  })
+fn start_run_with(staged: week.Week) -> HostProcess {
+  write_file("saves/w", json.encode(staged))
+  start_run()
 }
 
 fn week_in_file() -> week.Week {
   json.decode_saved<week.Week>(read_file("saves/w") else panic("it's gone"))
 }
 
-// Holds `first` up for a moment at each of its file operations in turn, and meanwhile begins
-// `second`.
-fn overlap(first: concurrent fn(), second: concurrent fn()) {
-  operation = each(1..=40)
-  (_, overlapped) = sim.pause_at_file_operation(operation, 1s, first, _ => second())
-  if operation == 40 { expect overlapped is none }  // So no operation was left out.
-  if overlapped is none { second() }
-}
-
-test "of two runs that buy at once, one is saved and the other is warned" with scenarios {
-  scenarios.run(main.main, autostart: false, () => {
-    write_file("saves/w", json.encode(weeks.after([(13, 17)])))
-    (first, second) = (at_week(), at_week())
-    overlap(() => press(first, "g", "14 of 19"), () => press(second, "ag", "14 of 19"))
-    left = week_in_file()
-    expect left.in_hand == 14 and left.rose.is_whole(0) != left.rose.is_whole(5)
-    (saved, warned) = if left.rose.is_whole(0) { (first, second) } else { (second, first) }
-    expect shows(warned, "Not saved: the file has changed") and not shows(saved, "Not saved")
-  })
-}
-
-test "two runs that both find no file play the same week" with scenarios {
-  scenarios.run(main.main, autostart: false, () => {
-    io.make_folders("saves")
-    overlap(() => expect_week_of_file("--seed 1"), () => expect_week_of_file("--seed 2"))
-  })
-}
-
-fn expect_week_of_file(options: Str) {
-  game = at_week(options)
-  scenarios.wait(3s)
-  expect shows(game, "Play Monday, day {week_in_file().monday}")
-}
-
-const ctrl_c = "\x03"
-
-// A pane has been bought on the usual Monday, while the file's folder is away.
-fn unsaved() -> HostProcess {
-  write_file("saves/w", json.encode(weeks.usual_monday()))
-  game = at_week()
-  io.rename("saves", "away")
-  press(game, "g", "Not saved")
-  game
+// Whether the file has a Monday with this many purchases.
+fn has_bought(panes: Int) -> Bool {
+  contents = read_file("saves/w") else return false
+  json.try_decode<week.Week>(contents) is some(found) and found.rows[0].bought == panes
 }
 
 fn exit_code_after(game: HostProcess, keys: Str) -> Int? {
@@ -113,6 +56,71 @@ fn last_words(game: HostProcess) -> Text {
 
 fn has_warned(game: HostProcess, reason: Str = "") -> Bool {
   ["the week wasn't saved", "saves/w", reason].all(words => last_words(game).contains(words))
+}
+
+test "a purchase that has been seen outlasts SIGKILL" with scenarios {
+  scenarios.run(main.main, autostart: false, () => {
+    game = start_run_with(weeks.after([(13, 17)]))
+    press(game, "g", "14 of 19")
+    game.signal(:kill)
+    expect shows(start_run(), "14 of 19")
+  })
+}
+
+test "a pane that's taken back stays so after SIGKILL, and the other purchases are final"
+    with scenarios {
+  scenarios.run(main.main, autostart: false, () => {
+    game = start_run_with(weeks.after([(13, 17)]))
+    press(game, "gg", "15 of 19")
+    press(game, "u", "14 of 19")
+    game.signal(:kill)
+    again = start_run()
+    press(again, "u", "Nothing to take back")
+    expect shows(again, "14 of 19") and shows(again, "Saves in hand       14")
+    left = week_in_file()
+    expect left.rose.is_whole(0) and left.rows == [week.Row { panes: 13, saves: 17, bought: 1 }]
+  })
+}
+
+// Holds `first` up for a moment at each of its file operations in turn, and meanwhile begins
+// `second`.
+fn overlap(first: concurrent fn(), second: concurrent fn()) {
+  operation = each(1..=40)
+  (_, overlapped) = sim.pause_at_file_operation(operation, 1s, first, _ => second())
+  if operation == 40 { expect overlapped is none }  // So no operation was left out.
+  if overlapped is none { second() }
+}
+
+test "of two runs that buy at once, one is saved and the other is warned" with scenarios {
+  scenarios.run(main.main, autostart: false, () => {
+    (first, second) = (start_run_with(weeks.after([(13, 17)])), start_run())
+    overlap(() => press(first, "g", "14 of 19"), () => press(second, "ag", "14 of 19"))
+    left = week_in_file()
+    expect left.in_hand == 14 and left.rose.is_whole(0) != left.rose.is_whole(5)
+    (saved, warned) = if left.rose.is_whole(0) { (first, second) } else { (second, first) }
+    expect shows(warned, "Not saved: the file has changed") and not shows(saved, "Not saved")
+  })
+}
+
+fn expect_week_of_file(options: Str) {
+  game = start_run(options)
+  scenarios.wait(3s)
+  expect shows(game, "Play Monday, day {week_in_file().monday}")
+}
+
+test "two runs that both find no file play the same week" with scenarios {
+  scenarios.run(main.main, autostart: false, () => {
+    io.make_folders("saves")
+    overlap(() => expect_week_of_file("--seed 1"), () => expect_week_of_file("--seed 2"))
+  })
+}
+
+// A pane has been bought on the usual Monday, while the file's folder is away.
+fn unsaved() -> HostProcess {
+  game = start_run_with(weeks.usual_monday())
+  io.rename("saves", "away")
+  press(game, "g", "Not saved")
+  game
 }
 
 test "leaving tries a write that failed once more" with scenarios {
@@ -135,20 +143,18 @@ test "leaving says so if the week still can't be written" with scenarios {
 
 test "leaving doesn't overwrite a newer week, and says that mine wasn't saved" with scenarios {
   scenarios.run(main.main, autostart: false, () => {
-    write_file("saves/w", json.encode(weeks.usual_monday()))
-    (first, second) = (at_week(), at_week())
+    (first, second) = (start_run_with(weeks.usual_monday()), start_run())
     expect exit_code_after(second, "gggq") == 0
     newer = read_file("saves/w")
     press(first, "g", "Not saved: the file has changed")
     expect exit_code_after(first, "q") == 1 and has_warned(first, "changed")
-    expect read_file("saves/w") == newer and shows(at_week(), "16 of 19")
+    expect read_file("saves/w") == newer and shows(start_run(), "16 of 19")
   })
 }
 
 test "leaving writes nothing unless the last write failed" with scenarios {
   scenarios.run(main.main, autostart: false, () => {
-    write_file("saves/w", json.encode(weeks.usual_monday()))
-    game = at_week()
+    game = start_run_with(weeks.usual_monday())
     if each(false, true) { press(game, "g", "14 of 19") }
     if each(false, true) { write_file("saves/w", "hello") } else { io.remove("saves/w") }
     left = read_file("saves/w")
@@ -172,8 +178,7 @@ test "however I leave by a key, either my week is in the file or I'm told that i
   exit: Exit,
 ) with scenarios {
   scenarios.run(main.main, autostart: false, () => {
-    write_file("saves/w", json.encode(weeks.usual_monday()))
-    game = at_week()
+    game = start_run_with(weeks.usual_monday())
     var bought = 0, folder: Path = "saves", elsewhere: Path = "away", is_owed = false
     for happening in happenings {
       match happening {
@@ -204,12 +209,6 @@ test "however I leave by a key, either my week is in the file or I'm told that i
       expect read_file("saves/w") == before or (is_owed and before != "hello")
     }
   })
-}
-
-// Whether the file has a Monday with this many purchases.
-fn has_bought(panes: Int) -> Bool {
-  contents = read_file("saves/w") else return false
-  json.try_decode<week.Week>(contents) is some(found) and found.rows[0].bought == panes
 }
 
 test "a signal ends the game at once, even after a write has failed" with scenarios {
