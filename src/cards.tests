@@ -62,6 +62,21 @@ test "the final view shows all, some or none of the panes, on any size of screen
   }
 }
 
+test "the Dean's words go by how many panes survived" {
+  (fewest, most, words) = each(
+    (19, 19, "Not a crack!"),
+    (16, 18, "The glazier will be in and out"),
+    (12, 15, "Still a rose"),
+    (7, 11, "The choir has been asking"),
+    (0, 6, "We shall call it the Rose"),
+  )
+  for panes in fewest..=most {
+    var frame = Frame.new((72, 22))
+    draw_final(edit frame, Yard.new(weeks.with_holes(19 - panes)), 1, :glyphs)
+    expect frame.text().contains("\"{words}")
+  }
+}
+
 test "the week's view shows its window, and the marker on any hole, on any size of screen" {
   (size, look) = (each(screens.sizes), each(Look.all))
   for hole in every_pane {

@@ -2,6 +2,7 @@
 import ./app { App, Stage }
 import ./children
 import ./keeper
+import ./week { Week }
 import ./sessions { Session, in_play, left, smallest_size, up }
 
 test "the arrows or WASD move the keeper, even with Caps Lock on" {
@@ -64,4 +65,36 @@ test "the final view outlasts stray keys, and leads to the same day or the next"
   (key, seed) = each(("r", u32(1)), ("\r", 2))
   expect session.play(key).contains("Panes 19/19  Saves 0")
   expect session.app().day.kicks == children.plan_day(seed)
+}
+
+fn is_final_view(screen: Str, day: u32, panes: Int) -> Bool {
+  screen.lines().any(line => line.trim_end().ends_with("EVENSONG, DAY {day}"))
+    and screen.contains(" {panes} of 19 panes survived")
+}
+
+test "after the day with the largest number, Enter begins day 0" {
+  var session = Session.new(App.new(4294967295, :playing))
+  expect is_final_view(session.finish_day(), 4294967295, 3)
+  _ = session.play("\r")
+  expect is_final_view(session.finish_day(), 0, 4)
+}
+
+test "Enter and R work at a final view that's out of sight, and the new day waits" {
+  var session = Session.new(App.new(2, :playing), smallest_size)
+  _ = session.finish_day()
+  session.resize((71, 22))
+  (key, day, panes) = each(("\r", u32(3), 5), ("r", 2, 4))
+  _ = session.play(key, 3)
+  session.resize(smallest_size)
+  screen = session.play("")
+  expect screen.contains("Paused") and screen.contains(" 0/60") and screen.contains("Panes 19/19")
+  _ = session.play("p")
+  expect is_final_view(session.finish_day(), day, panes)
+}
+
+test "in a week, Enter at an opening view that's out of sight leads to the week's view" {
+  var session = Session.new(App.for_week(Week.new(2)), (71, 22))
+  _ = session.play("\r", 3)
+  session.resize(smallest_size)
+  expect session.play("").contains("THE SCHOOL WEEK")
 }

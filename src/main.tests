@@ -106,6 +106,21 @@ test "a file that can't be used is named and left untouched, and the exit status
   expect (Fs.files, Fs.folders) == before and Stdout.out.is_empty()
 }
 
+test "a week with more saves than a day can give is named and left untouched" {
+  run_as_written()
+  (rows, panes, in_hand) = each(
+    ([(0, 60, 0)][..], 0, 60),
+    ([(19, 34, 0)][..], 19, 34),
+    ([(19, 5, 0), (19, 34, 0)][..], 19, 39),
+  )
+  contents = weeks.file_with(rows, panes, in_hand, 0)
+  io.save("cheat", contents)
+  Env.arguments = ["--week", "cheat"]
+  Stdin.after(100ms, "q")
+  expect main() == 1 and Log.lines.any(line => line.contains("cheat"))
+  expect io.read_text("cheat") == contents
+}
+
 // A terminal that takes `length` over the first frame that's drawn from the time `from` on.
 shared port Freezes = Freeze { take_wait }
 type Freeze { from: MonotonicTime, length: Duration }
@@ -126,9 +141,15 @@ FreezingOutput is Stdout {
   }
 }
 
-// Plays day 2 with a terminal that freezes, and returns the screen as it is at the time `until`.
-fn screen_after_freeze(from: Duration, length: Duration, until: Duration) -> Text {
-  Env.arguments = ["--seed", "2"]
+// Presses Enter at a terminal that later freezes, and returns the screen as it is at the time
+// `until`.
+fn screen_after_freeze(
+  from: Duration,
+  length: Duration,
+  until: Duration,
+  arguments: List<Text> = ["--seed", "2"],
+) -> Text {
+  Env.arguments = arguments
   Stdin.after(0s, "\r")
   Stdin.after(until, "\x03")
   with Freezes = Freeze { from: Clock.monotonic() + from, length }, Stdout = FreezingOutput {} {
@@ -145,6 +166,17 @@ test "play pauses while the terminal is frozen, and stays paused" {
   Env.vars = Map.of_pairs([("TERM", "xterm-256color"), ("COLORTERM", "truecolor")])
   screen = screen_after_freeze(7s, 40s, until: 60s)
   expect screen.contains("Paused") and screen.contains(" 1/60") and screen.contains("Panes 19/19")
+}
+
+test "a day of a week pauses too, and its file is left as it was" {
+  run_as_written()
+  Env.vars = Map.of_pairs([("TERM", "xterm-256color"), ("COLORTERM", "truecolor")])
+  contents = json.encode(weeks.usual_monday())
+  io.save("w", contents)
+  Stdin.after(0s, "\r")
+  screen = screen_after_freeze(2s, 20s, until: 25s, arguments: ["--week", "w"])
+  expect screen.contains("Paused") and screen.contains(" 0/60") and screen.contains("Panes 13/19")
+  expect io.read_text("w") == contents
 }
 
 test "a terminal that's frozen for a third of a second doesn't pause play" {
@@ -176,19 +208,4 @@ test "once the terminal takes output again, one P plays on, even if it froze in 
   Stdin.after(4s, "p")
   screen = screen_after_freeze(200ms, 3s, until: 4500ms)
   expect screen.contains("Morning break") and not screen.contains("Paused")
-}
-
-test "a week with more saves than a day can give is named and left untouched" {
-  run_as_written()
-  (rows, panes, in_hand) = each(
-    ([(0, 60, 0)][..], 0, 60),
-    ([(19, 34, 0)][..], 19, 34),
-    ([(19, 5, 0), (19, 34, 0)][..], 19, 39),
-  )
-  contents = weeks.file_with(rows, panes, in_hand, 0)
-  io.save("cheat", contents)
-  Env.arguments = ["--week", "cheat"]
-  Stdin.after(100ms, "q")
-  expect main() == 1 and Log.lines.any(line => line.contains("cheat"))
-  expect io.read_text("cheat") == contents
 }

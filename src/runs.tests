@@ -21,17 +21,17 @@ fn press(game: HostProcess, keys: Str, expected: Str) {
   expect becomes_true(5s, () => shows(game, expected))
 }
 
-// Starts a run on saves/w, and goes on to the week's view.
-fn start_run(options: Str = "") -> HostProcess {
-  game = start_command("--week saves/w {options}", has_terminal: true)
+// Starts a run, and goes on to the week's view.
+fn start_run(file: Str = "saves/w", options: Str = "") -> HostProcess {
+  game = start_command("--week {file} {options}", has_terminal: true)
   press(game, "", "KEEPER OF THE ROSE WINDOW")
   press(game, "\r", "THE SCHOOL WEEK")
   game
 }
 
-fn start_run_with(staged: week.Week) -> HostProcess {
-  write_file("saves/w", json.encode(staged))
-  start_run()
+fn start_run_with(staged: week.Week, file: Str = "saves/w") -> HostProcess {
+  write_file(file, json.encode(staged))
+  start_run(file)
 }
 
 fn week_in_file() -> week.Week {
@@ -103,7 +103,7 @@ test "of two runs that buy at once, one is saved and the other is warned" with s
 }
 
 fn expect_week_of_file(options: Str) {
-  game = start_run(options)
+  game = start_run(options: options)
   scenarios.wait(3s)
   expect shows(game, "Play Monday, day {week_in_file().monday}")
 }
@@ -149,6 +149,34 @@ test "leaving doesn't overwrite a newer week, and says that mine wasn't saved" w
     press(first, "g", "Not saved: the file has changed")
     expect exit_code_after(first, "q") == 1 and has_warned(first, "changed")
     expect read_file("saves/w") == newer and shows(start_run(), "16 of 19")
+  })
+}
+
+test "a new week doesn't overwrite a changed file, and leaving says so in one line" with scenarios {
+  scenarios.run(main.main, autostart: false, () => {
+    var finished = week.Week.new(7)
+    for _ in 0..5 { finished.end_day(weeks.with_holes(5), 6) }
+    game = start_run_with(finished, "w")
+    write_file("w", "hello")
+    press(game, "b", "Play Monday, day 12")
+    expect shows(game, "Not saved: the file has changed")
+    expect exit_code_after(game, "q") == 1 and read_file("w") == "hello"
+    expect last_words(game).lines()
+      == [`rose-window: the week wasn't saved: "w": it has changed since it was read`]
+  })
+}
+
+test "once the file has its week back, in any layout, the next write is the one on leaving"
+    with scenarios {
+  scenarios.run(main.main, autostart: false, () => {
+    game = start_run_with(weeks.usual_monday())
+    write_file("saves/w", "hello")
+    press(game, "g", "Not saved: the file has changed")
+    write_file("saves/w", json.pretty(json.encode(weeks.usual_monday())))
+    press(game, "d", "inner, at 8 o'clock")
+    expect shows(game, "Not saved: the file has changed") and has_bought(0)
+    expect exit_code_after(game, "q") == 0 and last_words(game) == ""
+    expect week_in_file().rows == [week.Row { panes: 13, saves: 17, bought: 1 }]
   })
 }
 

@@ -43,6 +43,20 @@ test "coming back doesn't bring the glazier back that evening" {
   expect screen.contains("No more tonight") and again.play("g") == screen
 }
 
+test "leaving a day unfinished puts me back at the evening before, where G works and U starts afresh" {
+  var session = from_new_file(weeks.usual_monday())
+  _ = session.play("gg\rqy")
+  expect session.has_quit()
+
+  var again = from_file()
+  expect again.play("u").contains("Nothing to take back")
+  full = again.play("ggg")
+  expect rows_on(full) == [(13, 17, 4)] and full.contains("No more tonight")
+  undone = again.play("uuu")
+  expect rows_on(undone) == [(13, 17, 2)] and undone.contains("Nothing to take back")
+  expect again.panes_shown() == screens.all_but([5, 9, 13, 18])
+}
+
 test "a week that's over comes back as it was, and so does the one that B begins" {
   var session = from_new_file(Week.new(13, best: 1))
   for _ in 0..3 { _ = session.play_day() }
