@@ -1,5 +1,4 @@
 // What the program is showing, and how that changes. This module knows nothing about the terminal.
-import system { FsError }
 import ./children
 import ./game { Game }
 import ./keeper { Command, Side }
@@ -13,8 +12,6 @@ pub type Stage = opening | playing | paused | asking | final | week
 // `week` is none if each day has a window of its own. In the week's view, `marker` is the hole that
 // the glazier would fill, and `refusal` is why he has just declined to set a pane or take one back.
 // `returnable` has the panes that were bought this evening and in this run, oldest first.
-// `on_file` is the week that this run last read or wrote, and `unsaved` is why its last write
-// failed, if it did.
 pub type App {
   pub readonly seed: u32,
   pub readonly stage: Stage,
@@ -24,8 +21,6 @@ pub type App {
   pub readonly marker: Pane? = none,
   pub readonly refusal: Refusal? = none,
   pub readonly returnable: List<Pane> = [],
-  pub on_file: Week? = none,
-  pub unsaved: FsError? = none,
 }
   // The final view is never shown early, and nothing throws a day away before it.
   claim if @stage is :final { @day.is_over() }
@@ -78,9 +73,8 @@ pub fn App.new(seed: u32, stage: Stage = :opening) -> App {
 
 pub fn App.for_week(week: Week) -> App {
   claim result.week == week and result.stage is :opening and result.returnable.is_empty()
-  claim result.on_file == week and result.unsaved is none
 
-  App { ..App.new(week.next_day()), week, on_file: week }
+  App { ..App.new(week.next_day()), week }
 }
 
 pub fn App.pause(edit self) {
@@ -169,7 +163,6 @@ pub fn App.obey(edit self, command: Command) {
 
 pub fn App.advance(edit self) {
   claim if old @stage is not :playing { identical(self, old self) }
-  claim @on_file == old @on_file and @unsaved == old @unsaved
 
   // Time goes on a tick at a time, and the final view comes as soon as the day is over.
   claim if old @stage is :playing {

@@ -8,6 +8,7 @@ import terminal
 import extra/term_ui as ui
 import ./app { App }
 import ./picture { Look }
+import ./saving { Run }
 import ./stall { Frames, Watch, WatchedScreen }
 import ./view
 import ./week_file
@@ -31,13 +32,13 @@ const interrupted: u8 = 130
 
 // Takes over the terminal, runs the view until it ends, and then puts the terminal back. Returns
 // none if a signal ended it.
-fn run_on_screen(edit app: App, file: Path?) -> ui.Ending? {
+fn run_on_screen(edit run: Run) -> ui.Ending? {
   look: Look = if terminal.palette(:output) is :ansi256 | :true_color { :pixels } else { :glyphs }
   options = ui.Options { uses_mouse: false, uses_alt: false }
   (ending, received) = terminal.full_screen(time_to_stop, screen => with ScreenIo = screen.io() {
     with Frames = Watch {}, ScreenIo = WatchedScreen {} {
-      ui.run(edit app, options, (edit draft, edit provider) => with ui.View = edit provider {
-        view.show(edit draft, look, file, is_stalled: Frames.take_stall())
+      ui.run(edit run, options, (edit draft, edit provider) => with ui.View = edit provider {
+        view.show(edit draft, look, is_stalled: Frames.take_stall())
       })
     }
   })
@@ -47,22 +48,24 @@ fn run_on_screen(edit app: App, file: Path?) -> ui.Ending? {
   if ending is :interrupted and received is not none { none } else { ending }
 }
 
-// If the last write failed, this tries once more. Returns `code`, or a failure's if the week is
-// lost.
-fn leave(app: App, file: Path?, code: u8) -> u8 {
-  spec is_owed = file is not none and app.week is not none and app.unsaved is not none
+// Returns `code`, or a failure's if the week is lost.
+fn leave(take run: Run, code: u8) -> u8 {
+  // The week as it stands gets one more try exactly if it's unsaved.
+  spec is_owed = (old run).app.week is not none and (old run).unsaved() is not none
   claim (week_file.write called) == is_owed
   claim before week_file.write(path, week, known) {
-    file == path and app.week == week and known == app.on_file and not week_file.write called
+    (old run).file is some(file)
+      and file.path == path
+      and (old run).app.week == week
+      and known == file.known
+      and not week_file.write called
   }
 
   claim (io.report called) == (week_file.write failed)
   claim result == if code == 0 and week_file.write failed { 1 } else { code }
 
-  if app.unsaved is not none and app.week is some(week) and file is some(path) {
-    week_file.write(path, week, app.on_file) catch e {
-      return io.report(max(code, 1), "rose-window: the week wasn't saved: {e}")
-    }
+  run.retry() catch e {
+    return io.report(max(code, 1), "rose-window: the week wasn't saved: {e}")
   }
 
   code
@@ -72,39 +75,36 @@ fn main() -> u8 {
   claim never uses files except [week_file.open, week_file.write]
 
   // Play begins from the week that was in the file. A run that keeps no week opens no file.
-  claim before run_on_screen(start, kept_in) {
-    if kept_in is some(path) {
+  claim before run_on_screen(start) {
+    if start.file is some(file) {
       any week_file.open(from, _) returned week {
-        from == path and start.week == week and start.on_file == week
+        from == file.path and start.app.week == week and file.known == week
       }
     } else {
-      start.week is none and not week_file.open called
+      start.app.week is none and not week_file.open called
     }
   }
 
   // Unless a signal ended it, the game is left by way of `leave`, with the week as it stands.
-  claim after run_on_screen(last, kept_in) returned ending {
-    ending is none or any leave(left, file, _) returned code {
-      identical(left, last) and file == kept_in and result == code
-    }
+  claim after run_on_screen(last) returned ending {
+    ending is none or any leave(left, _) returned code { identical(left, last) and result == code }
   }
 
   options = cli.read<Options>("rose-window") catch e { return cli.report(e) }
   seed = options.seed else u32(Random.below(random_days))
-  file = options.week?.path()
-  var app = if file is some(path) {
-    App.for_week(week_file.open(path, seed) catch e { return io.report(1, "rose-window: {e}") })
+  var run = if options.week is some(file) {
+    Run.open(file.path(), seed) catch e { return io.report(1, "rose-window: {e}") }
   } else {
-    App.new(seed)
+    Run.without_file(App.new(seed))
   }
 
-  ending = run_on_screen(edit app, file) catch e {
-    return leave(app, file, io.report(1, "rose-window: can't use the terminal: {e}"))
+  ending = run_on_screen(edit run) catch e {
+    return leave(run, io.report(1, "rose-window: can't use the terminal: {e}"))
   }
 
   match ending {
-    some(:quit) => leave(app, file, 0)
-    some(:interrupted) => leave(app, file, interrupted)
+    some(:quit) => leave(run, 0)
+    some(:interrupted) => leave(run, interrupted)
     none => interrupted
   }
 }

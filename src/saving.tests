@@ -1,4 +1,3 @@
-// When the week is written, and what happens if it can't be, or if its file has changed.
 import io
 import json
 import system { FakeDisk }

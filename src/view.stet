@@ -1,4 +1,5 @@
 // What the screen shows, and what each key does.
+import system { FsError }
 import extra/term_ui as ui
 import extra/tui { Frame, Key, Style }
 import ./app { App }
@@ -9,6 +10,7 @@ import ./game { Game }
 import ./keeper { Command }
 import ./news { Event, News }
 import ./picture { Look }
+import ./saving { Run }
 import ./scene
 import ./stained_glass
 import ./week_file
@@ -82,9 +84,8 @@ fn press(edit app: App, key: Key, fits: Bool) {
     app.week == old app.week and app.stage == if key is :enter { :week } else { old app.stage }
   }
 
-  // No key drops a week, or what's known of its file.
+  // No key drops a week.
   claim (app.week is none) == (old app.week is none)
-  claim app.week is none or (app.on_file == old app.on_file and app.unsaved == old app.unsaved)
 
   // Only Enter leaves the week's view, and not once the week is over.
   claim if old app.stage is :week and old app.week is some(was) {
@@ -231,7 +232,7 @@ fn draw_play(edit frame: Frame, app: App, look: Look) {
   put_centered(edit frame, frame.rows - 1, keys, plain)
 }
 
-fn draw(edit frame: Frame, app: App, look: Look) {
+fn draw(edit frame: Frame, app: App, look: Look, unsaved: FsError? = none) {
   // Any glass that's painted is painted from the week's own window in the week's view, and
   // otherwise, once play has begun, from the day's.
   claim before stained_glass.glass_paint(_, _, rose, _, _) {
@@ -260,84 +261,46 @@ fn draw(edit frame: Frame, app: App, look: Look) {
     }
   }
 
-  if app.unsaved is some(reason) and app.stage is :final | :week {
+  if unsaved is some(reason) and app.stage is :final | :week {
     cards.draw_not_saved(edit frame, reason)
   }
 }
 
-fn save(edit app: App, file: Path) {
-  claim identical(app.week, old app.week)
-
-  week = app.week else return
-  week_file.write(file, week, app.on_file) catch e {
-    app.unsaved = e.reason
-    return
-  }
-
-  (app.on_file, app.unsaved) = (week, none)
-}
-
-fn show_at_size(
-  edit app: App,
-  look: Look,
-  file: Path?,
-  is_stalled: Bool,
-  columns: Size,
-  rows: Size,
-) {
+fn show_at_size(edit run: Run, look: Look, is_stalled: Bool, columns: Size, rows: Size) {
   // A key is judged by the terminal's real size.
   claim before press(_, _, is_in_sight) { is_in_sight == (columns >= 72 and rows >= 22) }
 
   // The day goes on only while it can be seen.
   claim before App.advance(_) { columns >= 72 and rows >= 22 and not is_stalled }
 
-  // A week that has changed is written as it now is, and nothing else ever is.
-  claim (week_file.write called) == (file is not none and app.week != old app.week)
-  claim if week_file.write returned _ {
-    any week_file.write(path, written, _) returned _ { file == path and app.week == written }
-  }
-
-  // It may replace only the week that this run last read or wrote.
-  claim before week_file.write(_, _, known) { known == old app.on_file }
-  claim if week_file.write returned _ {
-    app.on_file == app.week
-  } else {
-    app.week is none or app.on_file == old app.on_file
-  }
-
-  // It counts as unsaved from a write that fails until one that succeeds.
-  claim if week_file.write called {
-    (app.unsaved is not none) == (week_file.write failed)
-  } else {
-    app.week is none or app.unsaved == old app.unsaved
-  }
+  // The week is written when it has changed, and at no other time.
+  claim (week_file.write called) == (old run.file is not none and run.app.week != old run.app.week)
 
   fits = columns >= min_columns and rows >= min_rows
-  week_before = app.week
-  ui.intercept_keys(event => {
-    :key(key, :plain | :shift) = event else return false
-    press(edit app, if key is :char(letter) { :char(letter.lower_ascii()) } else { key }, fits)
-    true
+
+  // A change is saved before it can be seen.
+  run.change((edit app) => {
+    ui.intercept_keys(event => {
+      :key(key, :plain | :shift) = event else return false
+      press(edit app, if key is :char(letter) { :char(letter.lower_ascii()) } else { key }, fits)
+      true
+    })
+
+    if app.stage is :playing and ui.every("tick", 1s / flight.ticks_per_second) {
+      if fits and not is_stalled { app.advance() } else { app.pause() }
+    }
   })
 
-  if app.stage is :playing and ui.every("tick", 1s / flight.ticks_per_second) {
-    if fits and not is_stalled { app.advance() } else { app.pause() }
-  }
-
-  // Only the two handlers above change the week. It's written before the change can be seen.
-  if app.week != week_before and file is some(path) { save(edit app, path) }
-
   if fits {
-    ui.canvas((edit frame) => draw(edit frame, app, look))
+    ui.canvas((edit frame) => draw(edit frame, run.app, look, run.unsaved()))
   } else {
     ui.text("Make the terminal at least {min_columns} by {min_rows}, or press Q to quit.")
   }
 }
 
-// This runs again after every key or timer, so it changes the state only for an event. `file`
-// is where the week is kept, and `is_stalled` is whether the terminal is keeping a frame waiting,
-// or has just done so.
-pub fn show(edit app: App, look: Look, file: Path? = none, is_stalled: Bool = false) {
+// This runs again after every key or timer, so it changes the state only for an event.
+// `is_stalled` is whether the terminal is keeping a frame waiting, or has just done so.
+pub fn show(edit run: Run, look: Look, is_stalled: Bool = false) {
   // Only a key starts a new day or week, buys, takes back, asks, plays on or quits, or else the
   // claims on `press` could be bypassed.
   claim never uses App.new except [press]
@@ -351,7 +314,10 @@ pub fn show(edit app: App, look: Look, file: Path? = none, is_stalled: Bool = fa
   // Nor does the day go on anywhere else.
   claim never uses App.advance except [show_at_size]
 
+  // Nor is the week written but for a change.
+  claim never uses week_file.write except [Run.change]
+
   // This comes before the keys, so that a stall that's over doesn't undo a P.
-  if is_stalled { app.pause() }
-  ui.with_size((columns, rows) => show_at_size(edit app, look, file, is_stalled, columns, rows))
+  if is_stalled { run.change((edit app) => app.pause()) }
+  ui.with_size((columns, rows) => show_at_size(edit run, look, is_stalled, columns, rows))
 }
