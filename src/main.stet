@@ -53,11 +53,11 @@ fn leave(take run: Run, code: u8) -> u8 {
   // The week as it stands gets one more try exactly if it's unsaved.
   spec is_owed = (old run).app.week is not none and (old run).unsaved() is not none
   claim (week_file.write called) == is_owed
-  claim before week_file.write(path, week, known) {
+  claim before week_file.write(path, week, replacing) {
     (old run).file is some(file)
       and file.path == path
       and (old run).app.week == week
-      and known == file.known
+      and replacing == :week(file.known)
       and not week_file.write called
   }
 
@@ -78,7 +78,7 @@ fn main() -> u8 {
   claim before run_on_screen(start) {
     if start.file is some(file) {
       any week_file.open(from, _) returned week {
-        from == file.path and start.app.week == week and file.known == week
+        from == file.path and start.app.week == week and file.known == week and file.unsaved is none
       }
     } else {
       start.app.week is none and not week_file.open called

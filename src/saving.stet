@@ -35,7 +35,10 @@ pub fn Run.change(edit self, step: fn(edit App)) {
   }
 
   // It may replace only the week that this run last read or wrote.
-  claim before week_file.write(_, _, known) { known == (old @file)?.known }
+  claim before week_file.write(_, _, replacing) {
+    replacing is :week(known) and known == (old @file)?.known
+  }
+
   claim @file?.known == if week_file.write returned _ { @app.week } else { (old @file)?.known }
   claim @file?.path == (old @file)?.path
 
@@ -63,7 +66,7 @@ pub fn Run.retry(edit self) fails io.Error {
 fn Run.save(edit self) fails io.Error {
   edit file = @file else return
   week = @app.week else return
-  week_file.write(file.path, week, file.known) catch e {
+  week_file.write(file.path, week, replacing: :week(file.known)) catch e {
     file.unsaved = e.reason
     fail e
   }

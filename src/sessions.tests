@@ -46,7 +46,7 @@ pub fn from_file() -> Session {
 
 pub fn from_new_file(week: Week) -> Session {
   io.make_folders("saves")
-  week_file.write("saves/w", week)
+  week_file.write("saves/w", week, replacing: :nothing)
   from_file()
 }
 

@@ -18,19 +18,24 @@ pub NotAWeek is Shown {
   }
 }
 
-// `known` is the week that this run last read or wrote. If the file holds anything else, this
-// leaves it alone, and fails with `changed`. After a crash, the file has the old week or the new,
-// and never a part of one.
-pub fn write(file: Path, week: Week, known: Week? = none) fails io.Error {
+// What a write may replace. Any write may create a file that's missing.
+pub type Replaceable = nothing | week(Week)
+
+// If the file holds anything but what `replacing` allows, this leaves it alone, and fails with
+// `changed`. After a crash, the file has the old week or the new, and never a part of one.
+pub fn write(file: Path, week: Week, replacing: Replaceable) fails io.Error {
   claim never uses files except [files.read, io.update]
   claim before io.update(path, _, _, _) { path == file }
   claim if succeeds { io.update returned _ }
 
   io.update(file, max_bytes, time_for_a_turn, found => {
     claim if succeeds { json.spells(result, week) }
-    claim succeeds == if found is some(contents) { holds(contents, known) } else { true }
+    claim succeeds == if found is some(contents) { may_replace(contents, replacing) } else { true }
 
-    if found is some(contents) and not holds(contents, known) { fail io.error(file, :changed) }
+    if found is some(contents) and not may_replace(contents, replacing) {
+      fail io.error(file, :changed)
+    }
+
     json.encode(week).into_bytes()
   }) catch e {
     // A file that's too large to read holds no week. But a write can be too large for its disk too.
@@ -39,21 +44,22 @@ pub fn write(file: Path, week: Week, known: Week? = none) fails io.Error {
   }
 }
 
-fn holds(contents: [u8], week: Week?) -> Bool {
+fn may_replace(contents: [u8], replacing: Replaceable) -> Bool {
   claim if result {
-    week is some(held) and json.means_as_saved(json.unmarked(contents), held)
+    replacing is :week(held) and json.means_as_saved(json.unmarked(contents), held)
   }
 
   claim every written: Week {
-    if json.spells(contents, written) { result == (week == written) }
+    if json.spells(contents, written) { result == (replacing == :week(written)) }
   }
 
-  (json.decode_saved<Week>(contents) == week) catch _ { false }
+  :week(known) = replacing else return false
+  (json.decode_saved<Week>(contents) == known) catch _ { false }
 }
 
 // Returns false if another run or program has just made the file.
 fn create(file: Path, week: Week) -> Bool fails io.Error {
-  write(file, week) catch io.Error { reason: :changed, .. } { return false }
+  write(file, week, replacing: :nothing) catch io.Error { reason: :changed, .. } { return false }
   true
 }
 
@@ -61,7 +67,7 @@ fn create(file: Path, week: Week) -> Bool fails io.Error {
 pub fn open(file: Path, monday: u32) -> Week fails io.Error | NotAWeek {
   // A file that could be read is left untouched, whatever it holds.
   claim never uses files except [files.read, write]
-  claim before write(_, _, known) { known is none and not io.read returned _ }
+  claim before write(_, _, replacing) { replacing is :nothing and not io.read returned _ }
 
   // Coming back gives just the week that was written.
   claim every written: Week {

@@ -28,7 +28,7 @@ test "any week comes back as it was written, hole for hole" (monday: u32, days: 
       }
     }
 
-    write("w", week, known)
+    write("w", week, replacing: :week(known))
     expect open("w", 0) == week
   }
 }
@@ -105,25 +105,25 @@ test "a write leaves alone a file that holds anything but the known week" {
   known = weeks.after([(13, 17)])
   contents = each("", "hello", good, json.encode(known) + "x", "x".repeat(max_bytes + 1))
   io.save("w", contents)
-  expect write("w", Week.new(1), known) fails io.Error { reason: :changed, .. }
+  expect write("w", Week.new(1), replacing: :week(known)) fails io.Error { reason: :changed, .. }
   expect io.read_text("w") == contents and Fs.files.size == 1
 }
 
 test "a file that can't be read or can't grow is left alone, and isn't said to have changed" {
   week = open("w", 1)
   Fs.max_file_size = 10
-  expect write("w", Week.new(2), week) fails io.Error { reason: :too_large, .. }
+  expect write("w", Week.new(2), replacing: :week(week)) fails io.Error { reason: :too_large, .. }
   Fs.denied = ["w"]
-  expect write("w", Week.new(2), week) fails io.Error { reason: :denied, .. }
+  expect write("w", Week.new(2), replacing: :week(week)) fails io.Error { reason: :denied, .. }
   expect Fs.files["w"] == json.encode(week).bytes
 }
 
 test "a write that fails at its last sync may be in the file, which then counts as changed" {
   known = open("w", 1)
   Disk.syncs_before_failure = 1
-  expect write("w", Week.new(2), known) fails io.Error { reason: :other, .. }
+  expect write("w", Week.new(2), replacing: :week(known)) fails io.Error { reason: :other, .. }
   Disk.syncs_before_failure = none
-  expect write("w", Week.new(3), known) fails io.Error { reason: :changed, .. }
+  expect write("w", Week.new(3), replacing: :week(known)) fails io.Error { reason: :changed, .. }
   expect open("w", 0) == Week.new(2)
 }
 
@@ -138,7 +138,7 @@ test "a run that's stopped in its turn holds up another for only ten seconds" {
     }),
     () => {
       _ = tasks.sleep(1s)
-      expect write("w", Week.new(2), week) fails io.Error { reason: :busy, .. }
+      expect write("w", Week.new(2), replacing: :week(week)) fails io.Error { reason: :busy, .. }
       expect Clock.monotonic() - start < 12s
     },
   )
@@ -148,10 +148,10 @@ test "a write that's cut short leaves the week as it was just before or just aft
   before = weeks.after([(13, 17)])
   var after = copy before
   after.buy(2)
-  write("w", before)
+  write("w", before, replacing: :nothing)
   Disk.power_loss_after = each(0..20)
   was_written = {
-    write("w", after, before)
+    write("w", after, replacing: :week(before))
     true
   } catch _ {
     false
