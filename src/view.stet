@@ -1,23 +1,16 @@
 // What the screen shows, and what each key does.
 import system { FsError }
 import extra/term_ui as ui
-import extra/tui { Frame, Key, Style }
+import extra/tui { Frame, Key }
 import ./app { App }
-import ./cards { heading, plain }
-import ./children { Period }
+import ./cards
 import ./flight
-import ./game { Game }
 import ./keeper { Command }
-import ./news { Event, News }
 import ./picture { Look }
+import ./play_screen { min_columns, min_rows }
 import ./saving { Run }
-import ./scene
 import ./stained_glass
 import ./week_file
-import ./window
-
-const min_columns = 72
-const min_rows = 22
 
 table command_for(key: Key) -> Command? {
   :left or :char('a')                    => :run(:left)
@@ -176,62 +169,6 @@ pub fn is_pane_put_back(take app: App) -> Bool {
   app.week == before
 }
 
-fn put_centered(edit frame: Frame, row: Int, text: Str, style: Style) {
-  frame.put((frame.columns - text.char_count()) / 2, row, text, style)
-}
-
-fn style_of(event: Event) -> Style {
-  match event {
-    :saved(_) => Style { ..heading, color: :rgb(128, 255, 144) }
-    :shattered(..) | :own_goal(_) => cards.warning
-    else => plain
-  }
-}
-
-fn draw_top_bar(edit frame: Frame, day: Game, recent: [News]) {
-  frame.put(1, 0, "{day.period().title} {day.yard.shots.size}/{day.kicks.size}", heading)
-  panes = "Panes {day.yard.rose.whole_count()}/{window.pane_count}"
-  score = "{panes}  Saves {day.yard.count(:saved)}"
-  frame.put(frame.columns - 1 - score.size, 0, score, heading)
-
-  if news.headline(recent, day.tick) is some(event) and event.comment() is some(comment) {
-    put_centered(edit frame, 0, comment, style_of(event))
-  }
-}
-
-table advice(period: Period) -> Str {
-  :morning      => "Follow the shadow, and press C just before the ball arrives."
-  :lunch        => "When two come at once, punch the first with X."
-  :after_school => "Nobody wants to go home. Leave what you can to the stone."
-}
-
-// A notice goes over the yard, just above the keys, since a ball may be coming in anywhere on the
-// wall.
-fn draw_notice(edit frame: Frame, title: Str, detail: Str) {
-  top = frame.rows - 3
-  for row in top..top + 2 { put_centered(edit frame, row, " ".repeat(64), plain) }
-  put_centered(edit frame, top, title, heading)
-  put_centered(edit frame, top + 1, detail, plain)
-}
-
-// The banner is up from the start of a period until just before its first kick.
-fn draw_banner(edit frame: Frame, day: Game) {
-  first = day.kicks.first_where(kick => kick.period == day.period()) else return
-  if day.tick > first.tick - 15 { return }
-  draw_notice(edit frame, first.period.title, advice(first.period))
-}
-
-fn draw_play(edit frame: Frame, app: App, look: Look) {
-  require frame.rows >= min_rows
-
-  frame.put_frame(0, 1, scene.draw(frame.columns, frame.rows - 2, app.day, app.recent, look))
-  for row in [0, frame.rows - 1] { frame.put(0, row, " ".repeat(frame.columns), plain) }
-  draw_top_bar(edit frame, app.day, app.recent)
-  draw_banner(edit frame, app.day)
-  keys = "←→ run  ↑↓ climb  C catch  X punch  Z dive  P pause  Q quit"
-  put_centered(edit frame, frame.rows - 1, keys, plain)
-}
-
 fn draw(edit frame: Frame, app: App, look: Look, unsaved: FsError? = none) {
   // Any glass that's painted is painted from the week's own window in the week's view, and
   // otherwise, once play has begun, from the day's.
@@ -245,15 +182,7 @@ fn draw(edit frame: Frame, app: App, look: Look, unsaved: FsError? = none) {
 
   match app.stage {
     :opening => cards.draw_opening(edit frame, look)
-    :playing => draw_play(edit frame, app, look)
-    :paused => {
-      draw_play(edit frame, app, look)
-      draw_notice(edit frame, "Paused", "Press P to play on.")
-    }
-    :asking => {
-      draw_play(edit frame, app, look)
-      draw_notice(edit frame, "Leave this day unfinished?", "Y to quit, P to play on.")
-    }
+    :playing | :paused | :asking => play_screen.draw(edit frame, app, look)
     :final => cards.draw_final(edit frame, app.day.yard, app.seed, look, app.week)
     :week => {
       week = app.week else panic("the week's view has a week")
