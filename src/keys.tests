@@ -1,9 +1,8 @@
 // The keys of play, a pause, and the opening and final views.
-import ./app { App, Stage }
+import ./app { Stage }
 import ./children
-import ./keeper
-import ./week { Week }
 import ./sessions { Session, in_play, left, smallest_size, up }
+import ./week { Week }
 
 test "the arrows or WASD move the keeper, even with Caps Lock on" {
   var session = in_play()
