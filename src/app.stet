@@ -87,21 +87,31 @@ pub fn App.ask(edit self) {
   if @stage is :playing | :paused { @stage = :asking }
 }
 
-pub fn App.carry_on(edit self) {
-  match @stage {
-    :opening | :final if @week is some(week) => {
-      @marker = week.rose.first_hole()
-      @stage = :week
-    }
-    :final => self = App.new(@seed +% 1, :playing)
-    :week => @begin_day()
-    :opening | :playing | :paused | :asking => @stage = :playing
+pub fn App.play_on(edit self) {
+  if @stage is :paused | :asking { @stage = :playing }
+}
+
+pub fn App.begin_first_day(edit self) {
+  if @stage is :opening and @week is none { @stage = :playing }
+}
+
+pub fn App.begin_next_day(edit self) {
+  if @stage is :final and @week is none { self = App.new(@seed +% 1, :playing) }
+}
+
+pub fn App.replay(edit self) {
+  if @stage is :final and @week is none { self = App.new(@seed, :playing) }
+}
+
+pub fn App.see_week(edit self) {
+  if @stage is :opening | :final and @week is some(week) {
+    @marker = week.rose.first_hole()
+    @stage = :week
   }
 }
 
-fn App.begin_day(edit self) {
-  proved require @stage is :week
-
+pub fn App.begin_weekday(edit self) {
+  if @stage is not :week { return }
   week = @week else panic("the week's view has a week")
   if week.is_over() { return }
   @seed = week.next_day()
@@ -149,10 +159,6 @@ pub fn App.take_back(edit self) {
   } else {
     @refusal = :nothing_to_take_back
   }
-}
-
-pub fn App.replay(edit self) {
-  if @stage is :final and @week is none { self = App.new(@seed, :playing) }
 }
 
 pub fn App.obey(edit self, command: Command) {

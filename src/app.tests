@@ -6,15 +6,15 @@ fn App.this_week(self) -> Week { @week else panic("it has no week") }
 
 // Plays a short day, in which a ball hits each of these panes, and comes back to the week's view.
 fn App.lose(edit self, panes: [Pane]) {
-  @carry_on()
+  @begin_weekday()
   @day = Game.new(screens.kicks_at(panes), @this_week().rose)
   while @stage is :playing { @advance() }
-  @carry_on()
+  @see_week()
 }
 
 fn app_in_evening(week: Week) -> App {
   var app = App.for_week(week)
-  app.carry_on()
+  app.see_week()
   app
 }
 

@@ -15,22 +15,56 @@ table command_for(key: Key) -> Command? {
   else                                   => none
 }
 
-fn answer(edit app: App, key: Key) {
+fn press_at_opening(edit app: App, key: Key) {
   match key {
+    :enter => if app.week is none { app.begin_first_day() } else { app.see_week() }
+    :char('q') => ui.quit()
+    else => {}
+  }
+}
+
+fn press_in_play(edit app: App, key: Key) {
+  match key {
+    :char('p') | :escape => app.pause()
+    :char('q') => app.ask()
+    else => if command_for(key) is some(command) { app.obey(command) }
+  }
+}
+
+fn press_in_pause(edit app: App, key: Key) {
+  match key {
+    :char('p') | :escape | :enter => app.play_on()
+    :char('q') => app.ask()
+    else => {}
+  }
+}
+
+fn press_at_question(edit app: App, key: Key) {
+  match key {
+    :char('p') | :escape | :enter | :char('n') => app.play_on()
     :char('y') => ui.quit()
-    :char('p') | :escape | :enter | :char('n') => app.carry_on()
+    else => {}
+  }
+}
+
+fn press_at_final(edit app: App, key: Key) {
+  match key {
+    :enter => if app.week is none { app.begin_next_day() } else { app.see_week() }
+    :char('r') => app.replay()
+    :char('q') => ui.quit()
     else => {}
   }
 }
 
 fn press_at_week(edit app: App, key: Key) {
   match key {
-    :enter => app.carry_on()
+    :enter => app.begin_weekday()
     :left | :char('a') => app.move_marker(:left)
     :right | :char('d') => app.move_marker(:right)
     :char('g') => app.buy()
     :char('u') => app.take_back()
     :char('b') => app.new_week()
+    :char('q') => ui.quit()
     else => {}
   }
 }
@@ -127,16 +161,19 @@ pub fn press(edit app: App, key: Key, fits: Bool) {
     (old app.returnable).last() is some(last) and app.returnable + [last] == old app.returnable
   }
 
-  if command_for(key) is some(command) { app.obey(command) }
-  match key {
-    :char('q') if not fits or app.stage is :opening | :final | :week => ui.quit()
-    :char('q') => app.ask()
-    _ if app.stage is :asking => if fits { answer(edit app, key) }
-    _ if app.stage is :week => if fits { press_at_week(edit app, key) }
-    :char('p') | :escape => if app.stage is :paused { app.carry_on() } else { app.pause() }
-    :enter => app.carry_on()
-    :char('r') => app.replay()
-    else => {}
+  // A terminal that's too small offers only Q. Nothing can be answered or bought unseen.
+  if not fits {
+    if key is :char('q') { return ui.quit() }
+    if app.stage is :asking | :week { return }
+  }
+
+  match app.stage {
+    :opening => press_at_opening(edit app, key)
+    :playing => press_in_play(edit app, key)
+    :paused => press_in_pause(edit app, key)
+    :asking => press_at_question(edit app, key)
+    :final => press_at_final(edit app, key)
+    :week => press_at_week(edit app, key)
   }
 }
 

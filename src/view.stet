@@ -81,7 +81,10 @@ pub fn show(edit run: Run, look: Look, is_stalled: Bool = false) {
   claim never uses App.buy except [press]
   claim never uses App.take_back except [press]
   claim never uses App.ask except [press]
-  claim never uses App.carry_on except [press]
+  claim never uses App.play_on except [press]
+  claim never uses App.begin_first_day except [press]
+  claim never uses App.begin_weekday except [press]
+  claim never uses App.see_week except [press]
   claim never uses ui.quit except [press]
 
   // Nor does the day go on anywhere else.
