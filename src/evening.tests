@@ -3,7 +3,6 @@ import system { FakeDisk }
 import ./app { App, Stage }
 import ./screens { has_totals, is_over, number_after, rows_on }
 import ./sessions { Session, at_week, from_new_file, left, right, smallest_size }
-import ./week { Week }
 import ./weeks
 
 with Fs, Disk, FileInfo, FileControl = FakeDisk.new()
@@ -128,9 +127,9 @@ test "taking back the only pane doesn't end the week" {
 test "with nothing to take back U says so, until the marker moves, G is pressed or a day begins" {
   expect at_week(Week.new(1)).play("u").contains("Nothing to take back")
   var session = at_week(weeks.after([(13, each(2, 17))]))
-  (marked, week) = (session.marked(), session.app().week)
+  (marked, week) = (session.marked(), session.app().week())
   expect session.play("ubxu", 3).contains("Nothing to take back")
-  expect session.app().week == week and session.marked() == marked
+  expect session.app().week() == week and session.marked() == marked
   expect not session.play(each(left, right, "g")).contains("Nothing to take back")
 }
 

@@ -51,12 +51,12 @@ fn run_on_screen(edit run: Run) -> ui.Ending? {
 // Returns `code`, or a failure's if the week is lost.
 fn leave(take run: Run, code: u8) -> u8 {
   // The week as it stands gets one more try exactly if it's unsaved.
-  spec is_owed = (old run).app.week is not none and (old run).unsaved() is not none
+  spec is_owed = (old run).app.week() is not none and (old run).unsaved() is not none
   claim (week_file.write called) == is_owed
   claim before week_file.write(path, week, replacing) {
     (old run).file is some(file)
       and file.path == path
-      and (old run).app.week == week
+      and (old run).app.week() == week
       and replacing == :week(file.known)
       and not week_file.write called
   }
@@ -78,10 +78,13 @@ fn main() -> u8 {
   claim before run_on_screen(start) {
     if start.file is some(file) {
       any week_file.open(from, _) returned week {
-        from == file.path and start.app.week == week and file.known == week and file.unsaved is none
+        from == file.path
+          and start.app.week() == week
+          and file.known == week
+          and file.unsaved is none
       }
     } else {
-      start.app.week is none and not week_file.open called
+      start.app.week() is none and not week_file.open called
     }
   }
 

@@ -27,10 +27,10 @@ pub fn Run.unsaved(self) -> FsError? { @file?.unsaved }
 // Lets `step` edit the app, and then writes the week if it has changed.
 pub fn Run.change(edit self, step: fn(edit App)) {
   // A week that has changed is written as it now is, and nothing else ever is.
-  claim (week_file.write called) == (old @file is not none and @app.week != old @app.week)
+  claim (week_file.write called) == (old @file is not none and @app.week() != (old @app).week())
   claim if week_file.write returned _ {
     any week_file.write(path, written, _) returned _ {
-      @file?.path == path and @app.week == written
+      @file?.path == path and @app.week() == written
     }
   }
 
@@ -39,7 +39,7 @@ pub fn Run.change(edit self, step: fn(edit App)) {
     replacing is :week(known) and known == (old @file)?.known
   }
 
-  claim @file?.known == if week_file.write returned _ { @app.week } else { (old @file)?.known }
+  claim @file?.known == if week_file.write returned _ { @app.week() } else { (old @file)?.known }
   claim @file?.path == (old @file)?.path
 
   // It counts as unsaved from a write that fails until one that succeeds.
@@ -49,11 +49,11 @@ pub fn Run.change(edit self, step: fn(edit App)) {
     @unsaved() == (old self).unsaved()
   }
 
-  before = @app.week
+  before = copy @app.week()
   step(edit @app)
 
   // Play goes on after a failure, which `unsaved` reports.
-  if @app.week != before {
+  if @app.week() != before {
     @save() catch _ {}
   }
 }
@@ -65,7 +65,7 @@ pub fn Run.retry(edit self) fails io.Error {
 
 fn Run.save(edit self) fails io.Error {
   edit file = @file else return
-  week = @app.week else return
+  week = @app.week() else return
   week_file.write(file.path, week, replacing: :week(file.known)) catch e {
     file.unsaved = e.reason
     fail e

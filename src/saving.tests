@@ -111,7 +111,7 @@ test "a purchase that couldn't be written is written with the next day" {
   expect week_file.open("saves/w", 99) == weeks.after([(13, 17)])
   Fs.free_bytes = room
   expect not session.play_day().contains("Not saved")
-  expect week_file.open("saves/w", 99) == session.app().week
+  expect week_file.open("saves/w", 99) == session.app().week()
 }
 
 test "a pane that's taken back is written, or else the view says that it isn't" {
@@ -192,12 +192,12 @@ test "whatever happens to the file, a run replaces only the week that it last re
     match step {
       :press(is_second, key) => {
         who = if is_second { 1 } else { 0 }
-        was = runs[who].app().week
+        was = runs[who].app().week()
         screen = runs[who].play(key.name)
-        if runs[who].app().week == was {
+        if runs[who].app().week() == was {
           expect shared_text() == text
         } else if text is none or found == known[who] {
-          expect shared_week() == runs[who].app().week and not screen.contains("Not saved")
+          expect shared_week() == runs[who].app().week() and not screen.contains("Not saved")
           known[who] = shared_week()
         } else {
           expect shared_text() == text and screen.contains(has_changed)

@@ -19,7 +19,7 @@ fn draw(edit frame: Frame, app: App, look: Look, unsaved: FsError? = none) {
   claim before stained_glass.glass_paint(_, _, rose, _, _) {
     match app.stage {
       :opening => true
-      :week => rose == app.week?.rose
+      :week(evening) => rose == evening.week.rose
       :playing | :paused | :asking | :final => rose == app.day.yard.rose
     }
   }
@@ -27,14 +27,12 @@ fn draw(edit frame: Frame, app: App, look: Look, unsaved: FsError? = none) {
   match app.stage {
     :opening => cards.draw_opening(edit frame, look)
     :playing | :paused | :asking => play_screen.draw(edit frame, app, look)
-    :final => cards.draw_final(edit frame, app.day.yard, app.seed, look, app.week)
-    :week => {
-      week = app.week else panic("the week's view has a week")
-      cards.draw_week(edit frame, week, app.marker, app.refusal, look)
-    }
+    :final => cards.draw_final(edit frame, app.day.yard, app.seed, look, app.week())
+    :week(evening) =>
+      cards.draw_week(edit frame, evening.week, evening.marker, evening.refusal, look)
   }
 
-  if unsaved is some(reason) and app.stage is :final | :week {
+  if unsaved is some(reason) and app.stage is :final | :week(_) {
     cards.draw_not_saved(edit frame, reason)
   }
 }
@@ -47,7 +45,8 @@ fn show_at_size(edit run: Run, look: Look, is_stalled: Bool, columns: Size, rows
   claim before App.advance(_) { columns >= 72 and rows >= 22 and not is_stalled }
 
   // The week is written when it has changed, and at no other time.
-  claim (week_file.write called) == (old run.file is not none and run.app.week != old run.app.week)
+  claim (week_file.write called)
+    == (old run.file is not none and run.app.week() != (old run).app.week())
 
   fits = columns >= min_columns and rows >= min_rows
 
@@ -78,8 +77,7 @@ pub fn show(edit run: Run, look: Look, is_stalled: Bool = false) {
   // claims on `press` could be bypassed.
   claim never uses App.new except [press]
   claim never uses App.new_week except [press]
-  claim never uses App.buy except [press]
-  claim never uses App.take_back except [press]
+  claim never uses App.choose except [press]
   claim never uses App.ask except [press]
   claim never uses App.play_on except [press]
   claim never uses App.begin_first_day except [press]
