@@ -54,6 +54,8 @@ pub fn App.for_week(week: Week) -> App {
 }
 
 pub fn App.week(self) -> read Week? {
+  claim if @stage is :week(evening) { result == evening.week }
+
   if @stage is :week(evening) { evening.week } else { @week_of_day }
 }
 

@@ -71,71 +71,11 @@ fn press_at_week(edit app: App, key: Key) {
 
 // `fits` is whether the terminal is large enough to show the game.
 pub fn press(edit app: App, key: Key, fits: Bool) {
-  // Until the day is over, no key changes its kicks, balls or panes, or ends it.
-  claim if old app.stage is not :final | :week(_) {
-    identical(app.day.kicks, (old app).day.kicks)
-      and identical(app.day.yard, (old app).day.yard)
-      and app.stage is not :final
-  }
-
-  // Y quits at a question that can be seen. Q quits only if there's no unfinished day to be seen,
-  // and no other key ever does.
-  claim (ui.quit called) == match key {
-    :char('y') => fits and old app.stage is :asking
-    :char('q') => not fits or old app.stage is :opening | :final | :week(_)
-    else => false
-  }
-
-  // Only Q brings up the question, and it stays up until the player plays on.
-  spec asks = old app.stage is :playing | :paused and fits and key is :char('q')
-  spec plays_on = old app.stage is :asking and fits and key is :char('p' | 'n') | :escape | :enter
-  claim if plays_on { app.stage is :playing }
-  claim (app.stage is :asking) == (asks or (old app.stage is :asking and not plays_on))
-
-  // Being asked costs nothing, whatever is pressed at the question.
-  claim if old app.stage is :asking or app.stage is :asking { identical(app.day, (old app).day) }
-
-  // Only R and Enter leave the final view.
-  claim if old app.stage is :final and key is not :char('r') | :enter { identical(app, old app) }
-
-  // In a week, R does nothing there, and Enter goes on to the week's view.
-  claim if old app.stage is :opening | :final and (old app).week() is not none {
-    app.week() == (old app).week()
-      and if key is :enter { app.stage is :week(_) } else { app.stage == old app.stage }
-  }
-
-  // No key drops a week.
-  claim (app.week() is none) == ((old app).week() is none)
-
-  // Only Enter leaves the week's view, and not once the week is over.
-  claim if old app.stage is :week(was) {
-    if fits and key is :enter and not was.week.is_over() {
-      app.stage is :playing
-    } else {
-      app.stage is :week(_)
-    }
-  }
-
-  // Only G, U and B change the week, and only at a week's view that can be seen. B needs it to be
-  // over.
-  claim if not (old app.stage is :week(_) and fits and key is :char('g' | 'u' | 'b')) {
-    app.week() == (old app).week()
-  }
-
-  claim if app.stage is :week(now) {
-    if old app.stage is :week(was) {
-      match key {
-        :char('g') if fits => now.has_bought_since(was)
-        :char('u') if fits => now.has_taken_back_since(was)
-        :char('b') if fits and was.week.is_over() => {
-          now.week == was.week.following() and now.returnable.is_empty()
-        }
-        else => now.has_no_deal_since(was)
-      }
-    } else {
-      now.returnable.is_empty()
-    }
-  }
+  claim (ui.quit called) == quits(old app, key, fits)
+  claim keeps_the_day(old app, app, key)
+  claim keeps_to_the_question(old app, app, key, fits)
+  claim keeps_the_week(old app, app, key, fits)
+  claim keeps_the_glaziers_terms(old app, app, key, fits)
 
   // A terminal that's too small offers only Q. Nothing can be answered or bought unseen.
   if not fits {
@@ -150,6 +90,75 @@ pub fn press(edit app: App, key: Key, fits: Bool) {
     :asking => press_at_question(edit app, key)
     :final => press_at_final(edit app, key)
     :week(_) => press_at_week(edit app, key)
+  }
+}
+
+// Y quits at a question that can be seen. Q quits only if there's no unfinished day to be seen, and
+// no other key ever does.
+spec fn quits(app: App, key: Key, fits: Bool) -> Bool {
+  match key {
+    :char('y') => fits and app.stage is :asking
+    :char('q') => not fits or app.stage is :opening | :final | :week(_)
+    else => false
+  }
+}
+
+// Until the day is over, no key changes its kicks, balls or panes, or ends it. Only R and Enter
+// then leave its final view.
+spec fn keeps_the_day(was: App, now: App, key: Key) -> Bool {
+  match was.stage {
+    :opening | :playing | :paused | :asking => {
+      identical(now.day.kicks, was.day.kicks)
+        and identical(now.day.yard, was.day.yard)
+        and now.stage is not :final
+    }
+    :final => key is :char('r') | :enter or identical(now, was)
+    :week(_) => true
+  }
+}
+
+// Only Q brings up the question, and it stays up until the player plays on. Being asked costs
+// nothing, whatever is pressed.
+spec fn keeps_to_the_question(was: App, now: App, key: Key, fits: Bool) -> Bool {
+  if was.stage is :asking {
+    plays_on = fits and key is :char('p' | 'n') | :escape | :enter
+    identical(now.day, was.day) and now.stage == if plays_on { :playing } else { :asking }
+  } else if was.stage is :playing | :paused and fits and key is :char('q') {
+    identical(now.day, was.day) and now.stage is :asking
+  } else {
+    now.stage is not :asking
+  }
+}
+
+// In a week, only Enter leads to the week's view, and only Enter leaves it, though not once the
+// week is over. No key drops a week, and none changes it but one that stays at that view.
+spec fn keeps_the_week(was: App, now: App, key: Key, fits: Bool) -> Bool {
+  match was.stage {
+    :week(evening) => if fits and key is :enter and not evening.week.is_over() {
+      now.week() == evening.week and now.stage is :playing
+    } else {
+      now.stage is :week(_)
+    }
+    :opening | :final if was.week() is not none => {
+      now.week() == was.week()
+        and if key is :enter { now.stage is :week(_) } else { now.stage == was.stage }
+    }
+    else => now.week() == was.week()
+  }
+}
+
+// At the week's view, only G, U and B change the week, and only if it can be seen. B needs the week
+// to be over. A pane is returnable from its G until its own U, or until the evening ends.
+spec fn keeps_the_glaziers_terms(was: App, now: App, key: Key, fits: Bool) -> Bool {
+  :week(evening) = now.stage else return true
+  :week(earlier) = was.stage else return evening.returnable.is_empty()
+  match key {
+    :char('g') if fits => evening.has_bought_since(earlier)
+    :char('u') if fits => evening.has_taken_back_since(earlier)
+    :char('b') if fits and earlier.week.is_over() => {
+      evening.week == earlier.week.following() and evening.returnable.is_empty()
+    }
+    else => evening.has_no_deal_since(earlier)
   }
 }
 
