@@ -70,7 +70,7 @@ fn press_at_week(edit app: App, key: Key) {
 }
 
 // `fits` is whether the terminal is large enough to show the game.
-pub fn press(edit app: App, key: Key, fits: Bool) {
+fn press(edit app: App, key: Key, fits: Bool) {
   claim (ui.quit called) == quits(old app, key, fits)
   claim keeps_the_day(old app, app, key)
   claim keeps_to_the_question(old app, app, key, fits)
@@ -91,6 +91,15 @@ pub fn press(edit app: App, key: Key, fits: Bool) {
     :final => press_at_final(edit app, key)
     :week(_) => press_at_week(edit app, key)
   }
+}
+
+// Takes this pass's key, if it has one. Capitals count as small letters.
+pub fn listen(edit app: App, fits: Bool) {
+  ui.intercept_keys(event => {
+    :key(key, :plain | :shift) = event else return false
+    press(edit app, if key is :char(letter) { :char(letter.lower_ascii()) } else { key }, fits)
+    true
+  })
 }
 
 // Y quits at a question that can be seen. Q quits only if there's no unfinished day to be seen, and

@@ -1,12 +1,11 @@
-// One pass of the screen, which takes a key or a tick, and then draws the stage that the game is
-// at.
+// Each pass of the screen: it hands a tick or a key to the game, and draws the game's stage.
 import system { FsError }
 import extra/term_ui as ui
 import extra/tui { Frame }
 import ./app { App }
 import ./cards
-import ./flight
-import ./keys { press }
+import ./day_clock
+import ./keys
 import ./picture { Look }
 import ./play_screen { min_columns, min_rows }
 import ./saving { Run }
@@ -39,7 +38,7 @@ fn draw(edit frame: Frame, app: App, look: Look, unsaved: FsError? = none) {
 
 fn show_at_size(edit run: Run, look: Look, is_stalled: Bool, columns: Size, rows: Size) {
   // A key is judged by the terminal's real size.
-  claim before press(_, _, is_in_sight) { is_in_sight == (columns >= 72 and rows >= 22) }
+  claim before keys.press(_, _, is_in_sight) { is_in_sight == (columns >= 72 and rows >= 22) }
 
   // The day goes on only while it can be seen.
   claim before App.advance(_) { columns >= 72 and rows >= 22 and not is_stalled }
@@ -52,15 +51,9 @@ fn show_at_size(edit run: Run, look: Look, is_stalled: Bool, columns: Size, rows
 
   // A change is saved before it can be seen.
   run.change((edit app) => {
-    ui.intercept_keys(event => {
-      :key(key, :plain | :shift) = event else return false
-      press(edit app, if key is :char(letter) { :char(letter.lower_ascii()) } else { key }, fits)
-      true
-    })
-
-    if app.stage is :playing and ui.every("tick", 1s / flight.ticks_per_second) {
-      if fits and not is_stalled { app.advance() } else { app.pause() }
-    }
+    // The clock comes before the keys, so that a stall that's over doesn't undo a P.
+    day_clock.run(edit app, fits, is_stalled)
+    keys.listen(edit app, fits)
   })
 
   if fits {
@@ -75,15 +68,15 @@ fn show_at_size(edit run: Run, look: Look, is_stalled: Bool, columns: Size, rows
 pub fn show(edit run: Run, look: Look, is_stalled: Bool = false) {
   // Only a key starts a new day or week, buys, takes back, asks, plays on or quits, or else the
   // claims on `press` could be bypassed.
-  claim never uses App.new except [press]
-  claim never uses App.new_week except [press]
-  claim never uses App.choose except [press]
-  claim never uses App.ask except [press]
-  claim never uses App.play_on except [press]
-  claim never uses App.begin_first_day except [press]
-  claim never uses App.begin_weekday except [press]
-  claim never uses App.see_week except [press]
-  claim never uses ui.quit except [press]
+  claim never uses App.new except [keys.press]
+  claim never uses App.new_week except [keys.press]
+  claim never uses App.choose except [keys.press]
+  claim never uses App.ask except [keys.press]
+  claim never uses App.play_on except [keys.press]
+  claim never uses App.begin_first_day except [keys.press]
+  claim never uses App.begin_weekday except [keys.press]
+  claim never uses App.see_week except [keys.press]
+  claim never uses ui.quit except [keys.press]
 
   // Nor does the day go on anywhere else.
   claim never uses App.advance except [show_at_size]
@@ -91,7 +84,5 @@ pub fn show(edit run: Run, look: Look, is_stalled: Bool = false) {
   // Nor is the week written but for a change.
   claim never uses week_file.write except [Run.change]
 
-  // This comes before the keys, so that a stall that's over doesn't undo a P.
-  if is_stalled { run.change((edit app) => app.pause()) }
   ui.with_size((columns, rows) => show_at_size(edit run, look, is_stalled, columns, rows))
 }

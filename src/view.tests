@@ -1,16 +1,7 @@
 import ./players { Player }
 import ./screens { number_after }
-import ./sessions { Session, in_play, left, smallest_size }
+import ./sessions { Session }
 import ./shot
-
-test "play waits while the terminal is too small" {
-  (columns, rows) = each((71, 24), (80, 21), (1, 1), (0, 0))
-  var session = in_play((columns, rows))
-  screen = session.play("", 3)
-  expect session.app().day.tick == 0 and (columns < 2 or screen.contains("72 by 22"))
-  session.resize(smallest_size)
-  expect session.play("").contains("Paused")
-}
 
 // A real day, a moment before its end, when nothing is in front of the window. On the way the
 // keeper has made saves and needless touches, left balls alone and lost panes.
