@@ -73,7 +73,7 @@ type Step = buy | take_back | move
 data Plan { steps: [Step; 8], hit_next_day: [Pane; 4] }
 
 test "after any steps, the week is as if the panes that were taken back had never been bought" (
-  saves: weeks.Saves,
+  saves: week.Saves,
   plans: [Plan; 4],
   quits_after: week.Bought,
 ) {

@@ -70,7 +70,7 @@ type Steps = List<Step> where it.size <= 25
 
 test "whatever is pressed, and however I come back, each new pane costs 3 saves" (
   panes: week.Panes,
-  saves: weeks.Saves,
+  saves: week.Saves,
   steps: Steps,
 ) {
   var session = from_new_file(weeks.after([(max(panes, 1), saves)]))

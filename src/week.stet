@@ -11,11 +11,17 @@ const weekdays = ["Monday", "Tuesday", "Wednesday", "Thursday", "Friday"]
 pub fn weekday(index: Int) -> Str { weekdays[index] }
 
 pub type Panes = Int where 0 <= it <= pane_count
-pub type Saves = Int where 0 <= it <= children.kicks_per_day
 pub type Bought = Int where 0 <= it <= panes_per_evening
 
+// The saves that a day can give, since only a kick that's bound for a pane can be saved.
+pub type Saves = Int where 0 <= it <= children.threats_per_day
+
+// FILE's layout was recorded with this wider range, and narrowing it would mean declaring old files
+// lost, or changing what's written. So it's Week's first claim that holds a row to `Saves`.
+pub type SavesOnFile = Int where 0 <= it <= children.kicks_per_day
+
 // A finished day. `panes` is how many survived it, and `bought` how many were set that evening.
-pub data Row { panes: Panes, saves: Saves, bought: Bought }
+pub data Row { panes: Panes, saves: SavesOnFile, bought: Bought }
 pub type Rows = List<Row> where it.size <= 5
 
 pub table Refusal      | message: Str {
@@ -34,7 +40,7 @@ pub type Week {
   pub readonly in_hand: Size,
   pub readonly best: Panes,
 }
-  // Only a kick that's bound for a pane can be saved.
+  // No day has more saves than it can give.
   claim every row in @rows { row.saves <= children.threats_per_day }
   // Every new pane is paid for, and none on credit.
   claim @in_hand == unspent(@rows)
@@ -78,7 +84,6 @@ pub fn Week.is_over(self) -> Bool {
 }
 
 pub fn Week.end_day(edit self, survivors: Window, saves: Saves) {
-  require saves <= children.threats_per_day
   proved require not @is_over()
   proved require survivors.is_part_of(@rose) and survivors.whole_count() <= @rose.whole_count()
   claim @rose == survivors and @in_hand == old @in_hand + saves and @monday == old @monday

@@ -12,7 +12,7 @@ test "a week begins if there's no file, and otherwise the file's week carries on
   expect open("w", 99) == Week.new(8)
 }
 
-data Day { broken: List<Pane>, saves: weeks.Saves, wanted: List<Pane> }
+data Day { broken: List<Pane>, saves: week.Saves, wanted: List<Pane> }
 
 test "any week comes back as it was written, hole for hole" (monday: u32, days: List<Day>) {
   var week = open("w", monday)

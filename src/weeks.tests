@@ -2,9 +2,6 @@
 import ./week { Week }
 import ./window { Window }
 
-// The saves that a day can give.
-pub type Saves = Int where 0 <= it <= 33
-
 // A window whose holes are the panes with the lowest numbers.
 pub fn with_holes(holes: Int) -> Window {
   var rose = Window.new()
