@@ -142,29 +142,31 @@ fn week_report(week: Week, marker: Pane?, refusal: Refusal?) -> Text {
     """
 }
 
-// Returns the left margin, and the width of the picture.
-fn layout(frame: Frame) -> (Size, Size) {
+data Layout { picture_left: Size, picture_columns: Size, text_left: Size }
+
+fn layout_of(frame: Frame) -> Layout {
   require frame.columns > text_columns
 
   picture_columns = min(frame.columns - text_columns, 2 * frame.rows + 4)
-  ((frame.columns - text_columns - picture_columns) / 2, picture_columns)
+  picture_left = (frame.columns - text_columns - picture_columns) / 2
+  Layout { picture_left, picture_columns, text_left: picture_left + picture_columns + 1 }
 }
 
 fn draw_card(edit frame: Frame, rose: Window, text: Str, look: Look, marker: Pane? = none) {
   for row in 0..frame.rows { frame.put(0, row, " ".repeat(frame.columns), plain) }
-  (margin, picture_columns) = layout(frame)
-  portrait = stained_glass.portrait(picture_columns, frame.rows, rose)
-  frame.put_frame(margin, 0, portrait.to_frame(look))
+  layout = layout_of(frame)
+  portrait = stained_glass.portrait(layout.picture_columns, frame.rows, rose)
+  frame.put_frame(layout.picture_left, 0, portrait.to_frame(look))
   if marker is some(hole) {
     (x, y) = portrait.pixel_at(window.middle_of(hole))
-    frame.put(margin + x - 1, y / 2, marker_text, marker_style)
+    frame.put(layout.picture_left + x - 1, y / 2, marker_text, marker_style)
   }
 
   lines = text.lines()
   for index, line in lines {
     style = if line.starts_with("#") { heading } else { plain }
     row = (frame.rows - lines.size) / 2 + index
-    frame.put(margin + picture_columns + 1, row, line.trim_prefix("#"), style)
+    frame.put(layout.text_left, row, line.trim_prefix("#"), style)
   }
 }
 
@@ -183,6 +185,5 @@ pub fn draw_week(edit frame: Frame, week: Week, marker: Pane?, refusal: Refusal?
 // This goes in the last row, which a final view and a week's view leave free.
 pub fn draw_not_saved(edit frame: Frame, reason: FsError) {
   text = if reason is :changed { "Not saved: the file has changed" } else { "Not saved" }
-  (margin, picture_columns) = layout(frame)
-  frame.put(margin + picture_columns + 1, frame.rows - 1, text, warning)
+  frame.put(layout_of(frame).text_left, frame.rows - 1, text, warning)
 }

@@ -103,28 +103,36 @@ pub fn Picture.fill(edit self, detail: View, paint_at: fn(Point) -> Paint) {
   }
 }
 
-// Draws a disc with a soft edge, so that its size and place can change by less than a pixel.
-pub fn Picture.disc(edit self, center: Point, radius: F64, paint: Paint, opacity: F64 = 1.0) {
+// Paints in and around a circle. `cover_at` says how much of a pixel to cover, from how far its
+// middle is inside the circle, in meters.
+fn Picture.circle(
+  edit self,
+  center: Point,
+  radius: F64,
+  paint: Paint,
+  opacity: F64,
+  cover_at: fn(F64) -> F64,
+) {
   (left, top) = @pixel_at(center + vec2(-radius, radius))
   (right, bottom) = @pixel_at(center + vec2(radius, -radius))
   for y in top - 1..=bottom + 1 {
     for x in left - 1..=right + 1 {
-      cover = (radius - (@point_at(x, y) - center).length()) * @scale + 0.5
+      cover = cover_at(radius - (@point_at(x, y) - center).length())
       if cover > 0.0 { @dab(x, y, paint, opacity * min(cover, 1.0)) }
     }
   }
 }
 
+// Draws a disc with a soft edge, so that its size and place can change by less than a pixel.
+pub fn Picture.disc(edit self, center: Point, radius: F64, paint: Paint, opacity: F64 = 1.0) {
+  scale = @scale
+  @circle(center, radius, paint, opacity, inset => inset * scale + 0.5)
+}
+
 // Draws a circle whose line is about a pixel wide, at any scale.
 pub fn Picture.ring(edit self, center: Point, radius: F64, paint: Paint, opacity: F64) {
-  (left, top) = @pixel_at(center + vec2(-radius, radius))
-  (right, bottom) = @pixel_at(center + vec2(radius, -radius))
-  for y in top - 1..=bottom + 1 {
-    for x in left - 1..=right + 1 {
-      cover = 1.5 - 2.0 * (radius - (@point_at(x, y) - center).length()).abs() * @scale
-      if cover > 0.0 { @dab(x, y, paint, opacity * min(cover, 1.0)) }
-    }
-  }
+  scale = @scale
+  @circle(center, radius, paint, opacity, inset => 1.5 - 2.0 * inset.abs() * scale)
 }
 
 // Fills the box between two corners.

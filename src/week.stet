@@ -145,7 +145,7 @@ pub fn Week.take_back(edit self, pane: Pane) {
   }
 
   @rows[@rows.size - 1].bought -= 1
-  @rose.unglaze(pane)
+  _ = @rose.strike(pane)
   @in_hand += pane_price
 }
 

@@ -115,16 +115,6 @@ pub fn Window.glaze(edit self, hole: Pane) {
   @whole[hole] = true
 }
 
-pub fn Window.unglaze(edit self, pane: Pane) {
-  proved require @is_whole(pane)
-  claim @whole_count() == (old self).whole_count() - 1
-  claim every other in 0..pane_count {
-    @is_whole(other) == ((old self).is_whole(other) and other != pane)
-  }
-
-  @whole[pane] = false
-}
-
 // Returns the first hole after a pane, or before it if `step` is -1, wrapping round.
 pub fn Window.next_hole(self, from: Pane, step: Int) -> Pane? {
   require step == 1 or step == -1
