@@ -100,25 +100,13 @@ fn Game.use_hands(edit self) {
 pub fn Game.advance(edit self) {
   claim identical(@kicks, old @kicks) and @yard.shots.size >= (old @yard).shots.size
 
-  // Unless he's trying to stop one, which he can't while he holds one, every ball just flies on.
-  claim if old @keeper.pose is not :catching | :punching | :diving {
-    every index, before in (old @yard).shots { @yard.shots[index].has_flown_on_from(before) }
-  }
-
   // He stops the first ball that flies into his reach, even one that he has punched before. Every
-  // other ball just flies on.
+  // other ball just flies on, as they all do unless he's trying, by `Keeper.can_stop`'s claim.
   claim every index, before in (old @yard).shots {
     if (old self).is_first_to_arrive(index) and before.ball() is some(ball) {
       is_stopped(@yard.shots[index], ball.next(), old @keeper.pose)
     } else {
       @yard.shots[index].has_flown_on_from(before)
-    }
-  }
-
-  // No two balls are touched at once.
-  claim every second, before in (old @yard).shots {
-    @yard.shots[second].has_flown_on_from(before) or every first in 0..second {
-      @yard.shots[first].has_flown_on_from((old @yard).shots[first])
     }
   }
 
@@ -146,11 +134,6 @@ pub fn Game.advance(edit self) {
       and kicked.broken is none
   } else {
     @yard.shots.size == (old @yard).shots.size
-  }
-
-  // A broken pane stays broken.
-  claim every pane in 0..window.pane_count {
-    if @yard.rose.is_whole(pane) { (old @yard).rose.is_whole(pane) }
   }
 
   @tick += 1
@@ -183,9 +166,7 @@ pub spec fn Game.carries_on_from(self, before: Game) -> Bool {
     and @tick >= before.tick
     and @yard.shots.size >= before.yard.shots.size
     and (every index, was in before.yard.shots { @yard.shots[index].keeps_verdict_of(was) })
-    and every pane in 0..window.pane_count {
-      if @yard.rose.is_whole(pane) { before.yard.rose.is_whole(pane) }
-    }
+    and @yard.rose.is_part_of(before.yard.rose)
 }
 
 // Whether the keeper has just stopped `ball`: with raised hands by a catch, and otherwise by a

@@ -38,9 +38,7 @@ pub fn Yard.advance(edit self) {
   claim every index, before in old @shots { @shots[index].keeps_verdict_of(before) }
 
   // A broken pane stays broken.
-  claim every pane in 0..window.pane_count {
-    if @rose.is_whole(pane) { (old @rose).is_whole(pane) }
-  }
+  claim @rose.is_part_of(old @rose)
 
   for index in 0..@shots.size {
     invariant every later in index..@shots.size { identical(@shots[later], (old @shots)[later]) }
