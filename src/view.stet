@@ -81,8 +81,9 @@ pub fn show(edit run: Run, look: Look, is_stalled: Bool = false) {
   // Nor does the day go on anywhere else.
   claim never uses App.advance except [show_at_size]
 
-  // Nor is the week written but for a change.
+  // Nor is the week written but for a change, or its file forgotten.
   claim never uses week_file.write except [Run.change]
+  claim never uses Run.without_file
 
   ui.with_size((columns, rows) => show_at_size(edit run, look, is_stalled, columns, rows))
 }
