@@ -64,6 +64,8 @@ pub fn Run.retry(edit self) fails io.Error {
 }
 
 fn Run.save(edit self) fails io.Error {
+  claim identical(@app, old @app)
+
   edit file = @file else return
   week = @app.week() else return
   week_file.write(file.path, week, replacing: :week(file.known)) catch e {
