@@ -1,5 +1,7 @@
 # Notes
 
+FILE is the file that `--week` names.
+
 ## Rules that must always hold
 1. A ball never bends to beat me. Its flight follows from its kick, its spin and its bounces, and
    only my own hands can change it.
@@ -14,18 +16,20 @@
 8. Being asked costs me nothing: if I play on, the balls, the panes and the keeper are just as they
    were.
 9. Every new pane is paid for. My saves in hand are always this week's saves less 3 for each pane
-   bought, and never below 0, however I quit and come back. A pane that I take back no longer counts
-   as bought, and one that has broken can't be taken back.
+   bought, and never below 0, however I quit and come back.
 10. Within a week, a hole is filled only when I buy its pane, and never during a day.
 11. Coming back gives me just the week that was last written, hole for hole.
-12. A purchase, and then U straight after it, leave the week just as it was before the purchase.
-13. One press of U takes back one pane at most.
+12. One press of U takes back one pane at most, and never one that has broken. That pane no longer
+    counts as bought, so a purchase, and then U straight after it, leave the week just as it was.
+13. A run never overwrites a week that it hasn't read or written. A write that reported an error
+    doesn't count as this run's, even if it reached FILE.
 14. A finished day's Panes and Saves never change, nor does an evening's Bought once the next day has
     begun. But leaving that day unfinished puts me back at the evening before, where G still works.
-15. A run never overwrites a week that it hasn't read or written.
-16. When I leave by a key, either my week as it stands has been written, or I'm told that it wasn't.
+15. When I leave by a key, either my week as it stands has been written, or I'm told that it wasn't.
 
 ## Other rules
+
+### Play
 - A punch that comes back and breaks any pane is no save, so a punch is credited only once the ball
   is out of play.
 - "The untouched ball" is the ball as it was kicked. So punching a harmless shot toward the glass
@@ -38,8 +42,7 @@
   into the nave. Balls don't hit the scaffolding, each other or the keeper's body.
 - A ball is out of play when it lands, though a kick may skip off the yard once on its way in.
 - The keeper reaches only a ball that's coming toward the wall, in his own story of the scaffolding.
-  His hands stay up for 0.7 s, and a punch lasts for about half a second. Each stops one ball, which
-  is the one that was kicked first if two are in reach.
+  His hands stay up for 0.7 s, and a punch lasts for about half a second. Each stops one ball.
 - While his hands are free, C or X starts a catch or a punch afresh, and takes the place of one
   that's under way. So holding the key keeps his hands out. When a punch meets a ball or runs out,
   he can only run for 0.2 s.
@@ -52,65 +55,43 @@
 - A day has three periods, each faster than the last, and always runs to its end. Of its 60 kicks,
   33 are bound for a pane, whole or not. No kick is aimed at the tracery, or leaves the screen on
   its way in.
+- After day 4294967295 comes day 0.
+
+### The screen and the keys
 - The top bar has the latest news. But for a second a broken pane comes before anything else, and
   a ball that he touched comes before "Well left."
 - No text covers the wall. A period's advice, the notice of a pause and Q's question go over the
   yard.
-- Without `--week`, the final view offers the same day again, or the next, and no file is read or
-  written.
-- The shadow of a ball that's coming in has a bright rim, which no hole has. In characters, it's `%`
-  and a hole is blank.
-- Play pauses if the terminal becomes too small, or once a frame has waited a second for the terminal
-  to take it. It stays paused until I play on, and pauses again at once if that frame is still waiting.
-- During play or a pause, Q stops the day and asks "Leave this day unfinished?" Y then quits, with
-  exit status 0 and no final view. P, Esc, Enter or N plays on. Every other key does nothing, Q
-  included, and isn't remembered. Y and N do nothing anywhere else. Capitals count as small letters.
-- Q quits at once from the opening view, the final view and the week's view, and while the terminal
-  is too small. Ctrl-C quits from anywhere, with exit status 130.
-- The question outlasts a resize. While the terminal is too small to show it, no key answers it.
+- Capitals count as small letters.
+- Q asks "Leave this day unfinished?" during play or a pause, and anywhere else quits at once. Y quits
+  with exit status 0 and no final view. A key that doesn't answer does nothing, Q included, and isn't
+  remembered. Y and N do nothing anywhere else. Ctrl-C's exit status is 130.
+- While the terminal is too small, Q quits at once. No key answers the question, which outlasts the
+  resize, and only Q and Ctrl-C work at the week's view. Enter still works at the opening and final
+  views, and R at a final view without `--week`.
+- If I play on while a frozen terminal is still keeping its frame waiting, play pauses again at once.
 
 ### The week
-- `--week FILE` plays Monday to Friday. Monday is day N of `--seed N`, or a random day, and has a
-  whole window. Each later day has the next number, which after 4294967295 is 0, and the window as
-  the evening left it. Stopping a ball that's bound for an old hole is no save.
-- A day's final view names the weekday, and counts that day's saves alone. R does nothing there.
-  Enter leads from it, and from the opening view, to the week's view, where Enter begins the next day.
-- A day's saves go into my hand when it ends, and carry over. A pane costs 3, and the glazier sets 4
-  an evening at most.
+- Monday has a whole window. A day's final view names the weekday, and counts that day's saves alone.
+  R does nothing there.
 - The marker starts each evening, and each run, on the first hole. It goes from the center through
-  the inner ring and then the outer, each clockwise from 12 o'clock, and wraps round. After a
-  purchase it moves to the next hole.
+  the inner ring and then the outer, each clockwise from 12 o'clock, and wraps round. G moves it on to
+  the next hole, and U puts it on the hole that it has opened.
 - When G can't buy, the view gives the first of "No holes", "No more tonight" and "Not enough saves"
-  that applies. The words stay until I move the marker, press U or begin a day.
-- In the week's view, U takes back the last pane that I bought this evening. Its place is a hole
-  again, with the marker on it, and its 3 saves come back. It no longer counts in Bought, or toward
-  tonight's four. Beginning a day makes my purchases final, and so does quitting.
-- With no such pane, U says "Nothing to take back", where G's reasons go. The words stay until I move
-  the marker, press G or begin a day.
-- The week is over after Friday, or when a day ends with no pane and fewer than 3 saves in hand. Its
-  result is the panes that are left. G, U and Enter then do nothing and aren't offered, though the
-  marker still moves. B, only there, sets up a new week from the number after the last day played, and
-  keeps the best result.
-- While the terminal is too small to show the week's view, only Q and Ctrl-C work there. Enter still
-  works at the opening and final views, and R at a final view without `--week`.
-- FILE is written when a week begins, the moment a day ends and after each pane that's bought or
-  taken back, and at no other time but on leaving, as below. A write is all or nothing. An unfinished
-  day counts for nothing. If FILE exists, `--seed` is ignored.
-- If FILE can't be read or created, or doesn't hold a complete week whose totals add up, it's named
-  on standard error and left untouched, and the exit status is 1. That includes a week that breaks
-  the rules above, such as one with a pane that was bought before it could be paid for, or with more
-  than 33 saves in a day.
-- If a later write fails, play goes on, and the final view and the week's view say "Not saved" until
-  one succeeds.
-- A write fails, and leaves FILE untouched, if FILE holds anything but the week that this run last read
-  or successfully wrote. Play goes on with this run's own week, and the warning is "Not saved: the file
-  has changed". Each write checks afresh, and creates FILE if it's missing. It's the week that counts,
-  and not how its JSON is laid out. A FILE that can't be read gets the plain "Not saved".
-- Runs take turns to write, so of two that write different weeks at once, one succeeds and the other
-  gets that warning. A write that has waited 10 s for its turn fails. Of two runs that both start with
-  no FILE, the second carries on with the first one's week.
-- If the last write failed, leaving by Q, Y or Ctrl-C tries once more, by the same rule, and asks
-  nothing. If that fails too, standard error says that the week wasn't saved, with FILE's name and the
-  reason, once the terminal is restored. The exit status is then 1, or still 130 for Ctrl-C.
-- A signal doesn't try a failed write again.
-- A write that reported an error doesn't count as this run's, even if it reached FILE.
+  that applies. When U has no pane, it says "Nothing to take back". The words stay until I move the
+  marker, press the other of those keys or begin a day.
+- Once the week is over, G, U and Enter do nothing and aren't offered, though the marker still moves.
+  B's new week begins from the number after the last day played.
+
+### FILE
+- Without `--week`, no file is read or written. If FILE exists, `--seed` is ignored. Of two runs that
+  both start with no FILE, the second carries on with the first one's week.
+- FILE can't be used, and is named on standard error, if it can't be read or created, or doesn't hold
+  a complete week whose totals add up. That includes a week that breaks the rules, such as one with a
+  pane that was bought before it could be paid for, or with more than 33 saves in a day.
+- A write is all or nothing, and creates FILE if it's missing. Each checks afresh whether FILE has
+  changed, going by the week and not by how its JSON is laid out. If FILE can't be read, or the write
+  has waited 10 s for its turn, it fails with the plain "Not saved".
+- Leaving by a key asks nothing before it tries a failed write again. If that fails, standard error
+  gives FILE's name and the reason, once the terminal is restored. A signal doesn't try a failed write
+  again.
